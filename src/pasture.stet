@@ -1,0 +1,134 @@
+// One pasture's snow, lichen and green plants. Food is measured in kilograms.
+import ./calendar { Season }
+import ./places { Place }
+import ./snow { Percent, Snowpack }
+import ./weather { Weather }
+
+pub type Pasture {
+  pub readonly place: Place,
+  pub readonly snow: Snowpack,
+  pub readonly lichen: Int,
+  pub readonly greens: Int,
+}
+  claim 0 <= @lichen <= full_mat(@place)
+  claim @greens >= 0
+
+  // Only growth adds lichen, and only the weather changes the snow.
+  claim every method except [grow] { @lichen <= old @lichen }
+  claim every method except [endure] { @snow == old @snow }
+  claim every method { @place == old @place }
+
+pub fn full_mat(place: Place) -> Int { place.lichen * 1000 }
+
+// A mat at this percentage of its best needs no rest. The family inherits every pasture so.
+pub const healthy_percent = 60
+
+// Below this percentage, a mat is too thin to fill an animal.
+pub const thin_percent = 40
+
+pub fn Pasture.new(place: Place) -> Pasture {
+  Pasture {
+    place,
+    snow: Snowpack(),
+    lichen: full_mat(place) * healthy_percent / 100,
+    greens: place.greens * 1000,
+  }
+}
+
+pub fn Pasture.lichen_percent(self) -> Int { @lichen * 100 / full_mat(@place) }
+
+// Millimeters of snow water that melt in a week, for each degree above freezing.
+const melt_per_degree = 9
+
+// Adds a week's weather to the snow.
+pub fn Pasture.endure(edit self, weather: Weather) {
+  temperature = weather.temperature + @place.warmth
+  if temperature > 0 {
+    @snow.thaw(temperature * melt_per_degree, weather.precipitation * @place.rain / 100)
+    return
+  }
+
+  @snow.freeze()
+  fallen = weather.precipitation * @place.snow / 100
+  if fallen > 0 { @snow.snowfall(fallen) }
+}
+
+// Lichen grows from what's left of it, so a half-grown mat gains the most. Bare ground is slowly
+// seeded by fragments that blow in.
+fn weekly_growth(lichen: Int, full: Int) -> Int {
+  require 0 <= lichen <= full, 0 < full <= 1_000_000
+  claim 0 <= result <= full - lichen
+  claim result * 500 <= full
+
+  (lichen + full / 25) * (full - lichen) / (full * 140)
+}
+
+// A week's growth. Green plants come and go with the season, but lichen gains at most 0.2% of a
+// full mat, and nothing in the cold half of the year.
+pub fn Pasture.grow(edit self, season: Season) {
+  claim 0 <= (@lichen - old @lichen) * 500 <= full_mat(@place)
+  claim if not calendar.grows_lichen(season) { @lichen == old @lichen }
+
+  if calendar.grows_lichen(season) { @lichen += weekly_growth(@lichen, full_mat(@place)) }
+
+  // Greens close a third of the gap to the season's level, whether they're sprouting or withering.
+  in_season = @place.greens * 1000 * season.greenery / 100
+  @greens = (2 * @greens + in_season) / 3
+}
+
+// The whole years without grazing after which the mat will be healthy.
+pub fn Pasture.years_of_rest(self) -> Int {
+  var rested = copy self, years = 0
+  while rested.lichen_percent() < healthy_percent {
+    for _ in 0..calendar.growing_weeks { rested.grow(:summer) }
+    years += 1
+  }
+
+  years
+}
+
+pub data Meal { greens: Int, lichen: Int }
+
+// What animals that want this much in a week can find here. They take the greens first.
+pub fn Pasture.offer(self, wanted: Size) -> Meal {
+  claim 0 <= result.greens <= @greens and 0 <= result.lichen <= @lichen
+  claim result.greens + result.lichen <= wanted
+  claim if snow.effort_of(@snow.layers) >= snow.locked_effort {
+    result.greens == 0 and result.lichen == 0
+  }
+
+  dug = wanted * snow.reach(@snow.effort()) / 100
+
+  // A herd finds at most half of the standing greens in a week.
+  greens = min(dug, @greens / 2)
+  lichen = min((dug - greens) * @thickness() / 100, @lichen)
+  Meal { greens, lichen }
+}
+
+// The share of a mouthful that the mat still gives.
+fn Pasture.thickness(self) -> Percent { min(@lichen_percent() * 100 / thin_percent, 100) }
+
+// Lichen is brittle with no snow on it. On a mat of this many kilograms, hooves would crush as much
+// as the herd wants to eat, and on a smaller one they crush less in proportion.
+const trampling_mat = 1_000_000
+
+pub fn Pasture.graze(edit self, wanted: Size) -> Meal {
+  claim result == (old self).offer(wanted)
+  claim 0 <= result.greens <= old @greens and 0 <= result.lichen <= old @lichen
+  claim @greens == old @greens - result.greens
+  claim @lichen <= old @lichen - result.lichen
+  claim if not @snow.layers.is_empty() { @lichen == old @lichen - result.lichen }
+
+  meal = @offer(wanted)
+  @greens -= meal.greens
+  @lichen -= meal.lichen
+  if @snow.is_bare() { @lichen -= min(wanted * @lichen / trampling_mat, @lichen) }
+
+  meal
+}
+
+// How badly the insects bite here, out of 100. Warm weeks are worse.
+pub fn Pasture.insects(self, season: Season, weather: Weather) -> Percent {
+  heat = 100 + 8 * (weather.temperature - season.warmth)
+  (@place.insects * season.insects * heat / 10_000).clamp(0, 100)
+}

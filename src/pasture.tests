@@ -1,0 +1,79 @@
+import ./calendar { Week }
+
+const snowfall = Weather { temperature: -12, precipitation: 100 }
+const frost = Weather { temperature: -12, precipitation: 0 }
+const storm = Weather { temperature: 4, precipitation: 40 }
+
+fn after(place: Place, weeks: [Weather]) -> Pasture {
+  var pasture = Pasture { ..Pasture(place), greens: 0 }
+  for week in weeks { pasture.endure(week) }
+  pasture
+}
+
+fn grazed_to(place: Place, percent: Int) -> Pasture {
+  Pasture { ..after(place, []), lichen: full_mat(place) * percent / 100 }
+}
+
+test "a storm locks the usual pastures, and spares the reserves" {
+  weeks = [snowfall, storm, frost]
+  expect after(each(Place.pineheath, Place.lakemoor), weeks).offer(1000).lichen == 0
+  expect after(each(Place.ravenwood, Place.highridge), weeks).offer(1000).lichen == 1000
+}
+
+test "every pasture is bare by the end of summer" (seed: Int, place: Place) {
+  var pasture = Pasture(place)
+  for number in 0..3 * calendar.weeks_in_year {
+    week = Week { number }
+    pasture.endure(Weather.of(seed, week))
+    if week.season() == :summer and week.ends_season() { expect pasture.snow.is_bare() }
+  }
+}
+
+test "greens are eaten before lichen" {
+  expect Pasture(:pineheath).offer(4000) == Meal { greens: 4000, lichen: 0 }
+  expect Pasture(:pineheath).offer(8000) == Meal { greens: 5000, lichen: 3000 }
+}
+
+test "a thin mat gives less" {
+  expect grazed_to(:pineheath, 40).offer(1000).lichen == 1000
+  expect grazed_to(:pineheath, 10).offer(1000).lichen == 250
+  expect grazed_to(:pineheath, 0).offer(1000).lichen == 0
+}
+
+test "a huge herd eats what's there and no more" {
+  var pasture = after(:ravenwood, [snowfall])
+  expect pasture.graze(10_000_000).lichen == full_mat(:ravenwood) * 60 / 100
+  expect pasture.graze(10_000_000).lichen == 0
+}
+
+test "hooves crush lichen that has no snow on it" {
+  var pasture = grazed_to(:pineheath, 50)
+  expect pasture.graze(1000).lichen == 1000
+  expect pasture.lichen < full_mat(:pineheath) / 2 - 1400
+}
+
+test "the years of rest are those that an ungrazed mat really takes" {
+  var pasture = grazed_to(each(Place.all), each(0, 20, 45, 59, 60, 100)), years = 0
+  forecast = pasture.years_of_rest()
+  var week = Week { number: 0 }
+  while pasture.lichen * 100 < full_mat(pasture.place) * 60 {
+    for _ in 0..calendar.weeks_in_year {
+      pasture.grow(week.season())
+      week = week.next()
+    }
+
+    years += 1
+  }
+
+  expect forecast == years
+}
+
+expect grazed_to(:pineheath, 45).years_of_rest() == 4
+expect grazed_to(:pineheath, 0).years_of_rest() > 20
+
+test "insects are worst on low ground in a hot summer" {
+  hot = Weather { temperature: 18, precipitation: 0 }
+  expect Pasture(:cloudmire).insects(:summer, hot) == 100
+  expect Pasture(:whitefell).insects(:summer, hot) == 6
+  expect Pasture(:cloudmire).insects(:autumn, hot) == 0
+}
