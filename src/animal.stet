@@ -1,0 +1,73 @@
+// One reindeer, and what a week does to it.
+import random
+import ./calendar { Season }
+import ./places { Place }
+import ./snow { Percent }
+
+// `appetite` is in kilograms a week.
+pub table Kind | one: Str | many: Str | appetite: Size {
+  cow          | "cow"    | "cows"    | 14
+  bull         | "bull"   | "bulls"   | 18
+  calf         | "calf"   | "calves"  | 9
+}
+
+// From skin and bone to as fat as a reindeer gets.
+pub type Condition = Int where 0 <= it <= 1000
+
+// `age` counts the calving seasons since the animal was born.
+pub data Animal { is_female: Bool, age: Size, condition: Condition, at: Place }
+
+pub fn Animal.kind(self) -> Kind {
+  if @age == 0 { :calf } else if @is_female { :cow } else { :bull }
+}
+
+// Condition levels off at both ends of its scale.
+pub fn Animal.change_condition(edit self, change: Int) {
+  @condition = (@condition + change).clamp(0, 1000)
+}
+
+// A week on one pasture. The foods are shares of each animal's appetite.
+pub data Fare {
+  greens: Percent = 0,
+  lichen: Percent = 0,
+  feed: Percent = 0,
+  effort: Int = 0,
+  insects: Percent = 0,
+}
+
+pub fn Fare.filled(self) -> Int { @greens + @lichen + @feed }
+
+// Only greens fatten a reindeer. Feed keeps it as it is, and lichen nearly does.
+pub fn Animal.live_on(edit self, fare: Fare, edit rng: random.Rng) {
+  gain = fare.greens * (1000 - @condition) / 1000
+  hunger = (100 - fare.filled()) * (if @kind() == :calf { 80 } else { 65 }) / 100
+
+  // An animal doesn't dig for the part that it's fed, and gives up on snow that's locked.
+  digging = min(fare.effort, snow.locked_effort) * (100 - fare.feed) / 8000
+  loss = hunger + digging + fare.lichen / 20 + fare.insects / 2
+  @change_condition(gain - loss + rng.between(-12, 12))
+}
+
+pub type Fate = starves | is_killed | dies_old | strays
+
+// Below this condition, an animal may starve.
+pub const starving = 250
+
+const old_age = 12
+
+// How the herd loses this animal this week, if it does. The risks are out of 10,000.
+pub fn Animal.fate(self, season: Season, camp: Place, edit rng: random.Rng) -> Fate? {
+  claim if @condition >= starving { result != Fate.starves }
+  claim if @at == camp { result != Fate.strays }
+
+  if rng.below(10_000) < (starving - @condition) * 12 { return :starves }
+  if rng.below(10_000) < @at.predators * @frailty(season) { return :is_killed }
+  if @age >= old_age and rng.below(10_000) < 80 { return :dies_old }
+  if @at != camp and rng.below(10_000) < 40 { return :strays }
+  none
+}
+
+// How many times as likely a predator is to take it as to take a grown animal.
+fn Animal.frailty(self, season: Season) -> Int {
+  if @kind() != :calf { 1 } else if season is :spring | :spring_summer { 15 } else { 2 }
+}

@@ -1,0 +1,95 @@
+// The family's animals, and the book that accounts for every one of them.
+import random
+import ./animal { Animal, Fare, Kind }
+import ./calendar { Season }
+import ./places { Place }
+
+// What has happened to the head count since the book was opened.
+pub data Book {
+  opening: Size,
+  born: Size = 0,
+  sold: Size = 0,
+  starved: Size = 0,
+  killed: Size = 0,
+  died_old: Size = 0,
+  strayed: Size = 0,
+  returned: Size = 0,
+}
+
+pub fn Book.died(self) -> Int { @starved + @killed + @died_old }
+
+pub spec fn balance(book: Book) -> Int {
+  book.opening
+    + book.born
+    + book.returned
+    - book.sold
+    - book.starved
+    - book.killed
+    - book.died_old
+    - book.strayed
+}
+
+// `strays` have wandered over the border, and aren't in the head count.
+pub type Herd {
+  pub readonly animals: List<Animal>,
+  pub readonly strays: List<Animal> = [],
+  pub readonly book: Book,
+}
+  claim @animals.size == balance(@book)
+
+pub fn Herd.new(take animals: List<Animal>) -> Herd {
+  book = Book { opening: animals.size }
+  Herd { animals, book }
+}
+
+pub fn Herd.size(self) -> Int { @animals.size }
+
+pub fn Herd.count(self, kind: Kind) -> Int { @animals.count(each => each.kind() == kind) }
+
+pub fn Herd.count_at(self, place: Place) -> Int { @animals.count(each => each.at == place) }
+
+// The kilograms that the animals on this pasture want in a week.
+pub fn Herd.appetite_at(self, place: Place) -> Size {
+  @animals.sum(each => if each.at == place { each.kind().appetite } else { 0 })
+}
+
+// Returns the book, and opens a new one at today's head count.
+pub fn Herd.close_book(edit self) -> Book {
+  claim result == old @book and balance(result) == @animals.size
+  claim @book == Book { opening: @animals.size } and @animals == old @animals
+
+  replace(edit @book, Book { opening: @animals.size })
+}
+
+pub fn Herd.live_on(edit self, place: Place, fare: Fare, edit rng: random.Rng) {
+  claim @book == old @book
+
+  for edit each in @animals {
+    if each.at == place { each.live_on(fare, edit rng) }
+  }
+}
+
+// A week's deaths and strays.
+pub fn Herd.suffer_losses(edit self, season: Season, camp: Place, edit rng: random.Rng) {
+  claim @book.opening == old @book.opening and @book.sold == old @book.sold
+  claim @book.born == old @book.born and @book.returned == old @book.returned
+  claim @strays.size - (old @strays).size == @book.strayed - old @book.strayed
+
+  var kept = List<Animal>()
+  for index, each in @animals {
+    invariant balance(@book) == kept.size + @animals.size - index
+
+    match each.fate(season, camp, edit rng) {
+      none => kept.push(each)
+      some(:starves) => @book.starved += 1
+      some(:is_killed) => @book.killed += 1
+      some(:dies_old) => @book.died_old += 1
+      some(:strays) => {
+        @book.strayed += 1
+        @strays.push(each)
+      }
+    }
+  }
+
+  @animals = kept
+}

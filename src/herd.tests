@@ -1,0 +1,41 @@
+const cow = Animal { is_female: true, age: 4, condition: 800, at: :pineheath }
+const bull = Animal { ..cow, is_female: false }
+const calf = Animal { ..cow, age: 0 }
+
+fn herd_of(groups: [(Int, Animal)]) -> Herd {
+  Herd(groups.flat_map(((count, each)) => List.filled(count, each)))
+}
+
+fn Herd.pass_weeks(edit self, weeks: Int, fare: Fare, camp: Place) {
+  var rng = random.new(1)
+  for _ in 0..weeks {
+    @live_on(:pineheath, fare, edit rng)
+    @suffer_losses(:winter, camp, edit rng)
+  }
+}
+
+test "a pasture's appetite is that of the animals on it" {
+  herd = herd_of([(2, cow), (1, bull), (1, calf), (5, Animal { ..cow, at: :lakemoor })])
+  expect herd.appetite_at(:pineheath) == 14 + 14 + 18 + 9
+  expect herd.appetite_at(:gullcape) == 0
+}
+
+test "a fat herd lives through a month with no food, but not a whole winter" {
+  var herd = herd_of([(200, cow)])
+  herd.pass_weeks(4, Fare { effort: 1000 }, :pineheath)
+  expect herd.book.starved == 0
+  herd.pass_weeks(20, Fare { effort: 1000 }, :pineheath)
+  expect herd.book.starved > 190 and herd.size() == 200 - herd.book.died()
+}
+
+test "only animals away from the camp stray, and only old ones die of age" {
+  var herd = herd_of([(200, cow)])
+  herd.pass_weeks(20, Fare { feed: 100 }, :pineheath)
+  expect herd.book.strayed == 0
+  herd.pass_weeks(20, Fare { feed: 100 }, :lakemoor)
+  expect herd.book.strayed > 0 and herd.book.died_old == 0
+
+  var elders = herd_of([(200, Animal { ..cow, age: 12 })])
+  elders.pass_weeks(20, Fare { feed: 100 }, :pineheath)
+  expect elders.book.died_old > 0
+}
