@@ -48,6 +48,11 @@ pub fn Herd.count(self, kind: Kind) -> Int { @animals.count(each => each.kind() 
 
 pub fn Herd.count_at(self, place: Place) -> Int { @animals.count(each => each.at == place) }
 
+// The animals' mean condition, or 0 if there are none left.
+pub fn Herd.condition(self) -> Int {
+  if @animals.is_empty() { 0 } else { @animals.sum(each => each.condition) / @animals.size }
+}
+
 // The kilograms that the animals on this pasture want in a week.
 pub fn Herd.appetite_at(self, place: Place) -> Size {
   @animals.sum(each => if each.at == place { each.kind().appetite } else { 0 })

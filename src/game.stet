@@ -1,0 +1,127 @@
+// The whole state of a game, and the week that moves it on.
+import random
+import ./animal { Animal, Fare }
+import ./calendar { Season, Week }
+import ./herd { Book, Herd }
+import ./pasture { Pasture }
+import ./places { Place }
+import ./weather { Weather }
+import ./snow
+
+pub type Years = Int where it >= 1
+
+// What the herd has lived through since the season began. Food is in kilograms.
+pub data Tally { opening_condition: Int, lichen_eaten: Int = 0 }
+
+// A season that has just ended. `week` is its last.
+pub data Review { week: Week, book: Book, tally: Tally }
+
+pub type Game {
+  pub readonly seed: Int,
+  pub readonly years: Years,
+  pub readonly week: Week = Week { number: 0 },  // the one that's about to be played
+  pub readonly pastures: List<Pasture>,          // in the order of Place.all
+  pub readonly herd: Herd,
+  pub readonly camp: Place,
+  tally: Tally,
+  rng: random.Rng,
+}
+  claim @pastures.size == Place.all.size
+
+const first_camp = Place.birchvale
+
+pub fn Game.new(seed: Int, years: Years) -> Game {
+  var rng = random.new(seed)
+  inherited = Herd(inherited_animals(edit rng))
+  tally = Tally { opening_condition: inherited.condition() }
+  pastures = Place.all.map(place => Pasture(place))
+  Game { seed, years, pastures, herd: inherited, camp: first_camp, tally, rng }
+}
+
+fn inherited_animals(edit rng: random.Rng) -> List<Animal> {
+  var animals = List<Animal>()
+  groups = [(200, true, 1, 10), (20, false, 1, 6), (65, true, 0, 0), (65, false, 0, 0)]
+  for (count, is_female, youngest, oldest) in groups {
+    for _ in 0..count {
+      age = rng.between(youngest, oldest)
+      animals.push(Animal { is_female, age, condition: rng.between(740, 860), at: first_camp })
+    }
+  }
+
+  animals
+}
+
+pub fn Game.pasture(self, place: Place) -> read Pasture { @pastures[Int(place)] }
+
+pub fn Game.is_over(self) -> Bool { @week.year() > @years or @herd.size() == 0 }
+
+// A week adds at most 0.2% of a full mat, and nothing outside the growing seasons.
+spec fn grew_slowly(before: Pasture, after: Pasture, season: Season) -> Bool {
+  most = if calendar.grows_lichen(season) { before.place.lichen * 2 } else { 0 }
+  after.place == before.place and after.lichen <= before.lichen + most
+}
+
+// Plays one week, and returns the season's review if that was its last.
+pub fn Game.pass_week(edit self) -> Review? {
+  claim @week.number == old @week.number + 1
+  claim every index in 0..@pastures.size {
+    grew_slowly((old @pastures)[index], @pastures[index], (old @week).season())
+  }
+
+  week = @week
+  weather = Weather.of(@seed, week)
+  for index in 0..@pastures.size {
+    invariant @week == week
+    invariant every done in 0..index {
+      grew_slowly((old @pastures)[done], @pastures[done], week.season())
+    }
+
+    invariant every later in index..@pastures.size { @pastures[later] == (old @pastures)[later] }
+
+    @tend_pasture(index, week.season(), weather)
+  }
+
+  @herd.suffer_losses(week.season(), @camp, edit @rng)
+  @week = week.next()
+  if not week.ends_season() and @herd.size() > 0 { return none }
+
+  tally = replace(edit @tally, Tally { opening_condition: @herd.condition() })
+  Review { week, book: @herd.close_book(), tally }
+}
+
+// A week on one pasture: the weather falls on it, it grows, and the animals there eat.
+fn Game.tend_pasture(edit self, index: Int, season: Season, weather: Weather) {
+  require 0 <= index < @pastures.size
+  claim grew_slowly((old @pastures)[index], @pastures[index], season)
+  claim every other in 0..@pastures.size {
+    other == index or @pastures[other] == (old @pastures)[other]
+  }
+
+  edit land = @pastures[index]
+  place = land.place
+  wanted = @herd.appetite_at(place)
+  land.endure(weather)
+  land.grow(season)
+  if wanted == 0 { return }
+
+  meal = land.graze(wanted)
+  fare = Fare {
+    greens: share(meal.greens, wanted),
+    lichen: share(meal.lichen, wanted),
+    effort: land.snow.effort(),
+    insects: land.insects(season, weather),
+  }
+
+  @herd.live_on(place, fare, edit @rng)
+  @tally.lichen_eaten += meal.lichen
+}
+
+// The share of its appetite that each animal gets, when a herd that wants `wanted` finds `found`.
+fn share(found: Int, wanted: Int) -> snow.Percent {
+  require 0 <= found <= wanted, wanted > 0
+
+  // Nobody is nourished by food that wasn't found.
+  claim result * wanted <= found * 100
+
+  found * 100 / wanted
+}
