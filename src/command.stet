@@ -1,0 +1,32 @@
+// Reads a line that the player typed.
+import ./places { Place }
+
+pub type Command = next | week | range | look(Place) | help | quit
+
+// Says what to type instead.
+pub data Unclear { advice: Text }
+
+fn unclear(advice: Str) -> Unclear { Unclear { advice } }
+
+pub fn parse(line: Str) -> Command {
+  lower = line.lower_ascii()
+  match lower.words().list() {
+    ["next" | "n"] => :next
+    ["week" | "w"] => :week
+    ["range" | "r"] => :range
+    ["look" | "l", name] => :look(parse_place(name))
+    ["look" | "l", ..] => fail unclear("Name one pasture, as in \"look ravenwood\".")
+    ["help" | "?"] => :help
+    ["quit"] => :quit
+    else => fail unclear("That isn't a command. Type \"help\" for the list.")
+  }
+}
+
+// Any start of a name will do, since no two pastures share a first letter.
+fn parse_place(word: Str) -> Place {
+  for place in Place.all {
+    if place.name.starts_with(word) { return place }
+  }
+
+  fail unclear("There's no such pasture. Type \"range\" for their names.")
+}

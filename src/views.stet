@@ -1,0 +1,128 @@
+// What the player sees of the range today. Each view is whole lines, with no final line break.
+import unicode
+import ./game { Game }
+import ./pasture { Pasture }
+import ./places { Place }
+import ./snow { Snowpack }
+import ./animal
+
+pub fn tonnes(kilograms: Int) -> Text {
+  if kilograms >= 10_000 or kilograms % 1000 == 0 { return "{kilograms / 1000} t" }
+  "{kilograms / 1000}.{kilograms % 1000 / 100} t"
+}
+
+pub fn years(count: Int) -> Text { count.with_noun("year", "years") }
+
+// The player sees condition out of 100.
+pub fn condition(value: Int) -> Text { "{condition_word(value)} ({value / 10})" }
+
+table condition_word(value: Int) -> Str {
+  0..=249   => "starving"
+  250..=449 => "thin"
+  450..=649 => "fair"
+  650..=799 => "good"
+  else      => "fat"
+}
+
+table digging_word(reach: snow.Percent) -> Str {
+  100     => "easy"
+  50..=99 => "hard"
+  1..=49  => "severe"
+  0       => "LOCKED"
+}
+
+fn digging(pack: Snowpack) -> Text {
+  "{digging_word(snow.reach(pack.effort()))} ({pack.effort()})"
+}
+
+fn centimeters(millimeters: Int) -> Text { "{millimeters / 10}.{millimeters % 10} cm" }
+
+pub fn status(game: Game) -> Text {
+  week = game.week
+  season = week.season()
+  herd = game.herd
+  [
+    "Year {week.year()} of {game.years}, {season.title}, week {week.of_season()} of {season.weeks}.",
+    "Herd: {head_count(game)}, {condition(herd.condition())}. "
+      + "{herd.count_at(game.camp)} at the camp on {game.camp.title}.",
+  ].join("\n")
+}
+
+pub fn head_count(game: Game) -> Text {
+  animal.Kind.all.map(kind => game.herd.count(kind).with_noun(kind.one, kind.many)).join(", ")
+}
+
+pub fn range(game: Game) -> Text {
+  var rows: List<List<Text>> = [["  Pasture", "Deer", "Lichen", "Mat", "Greens", "Snow", "Digging"]]
+  for land in game.pastures {
+    deer = game.herd.count_at(land.place)
+    pack = land.snow
+    rows.push([
+      "{if land.place == game.camp { "*" } else { " " }} {land.place.title}",
+      if deer == 0 { "-" } else { "{deer}" },
+      tonnes(land.lichen),
+      "{land.lichen_percent()}%",
+      if land.greens < 1000 { "-" } else { "{land.greens / 1000} t" },
+      if pack.is_bare() { "-" } else { "{pack.depth_mm().ceil_div(10)} cm" },
+      if pack.is_bare() {
+        "-"
+      } else {
+        digging(pack) + if pack.has_ice() { ", ice" } else { "" }
+      },
+    ])
+  }
+
+  unicode.format_table(rows, [:left, :right, :right, :right, :right, :right]).trim_end()
+}
+
+pub fn look(game: Game, place: Place) -> Text {
+  land = game.pasture(place)
+  [
+    "{place.title}, with {game.herd.count_at(place)} of your reindeer.",
+    "{places.describe(place)}",
+    "It borders {place.neighbors().map(other => other.title).join(", ")}.",
+    lichen(land),
+    snow_pit(land.snow),
+  ].join("\n")
+}
+
+fn lichen(land: Pasture) -> Text {
+  rest = land.years_of_rest()
+  state = if rest == 0 { "It's healthy" } else { "It needs {years(rest)} of rest" }
+  "Lichen: {tonnes(land.lichen)}, {land.lichen_percent()}% of a full mat. {state}."
+}
+
+// The layers from the top down. Neighboring layers of one kind share a row.
+fn snow_pit(pack: Snowpack) -> Text {
+  if pack.is_bare() { return "The ground is bare of snow." }
+
+  var rows: List<List<Text>> = [["  Snow, from the top", "Depth", "Effort"]]
+  top_down = pack.layers.reversed()
+  for run in top_down.chunks_by(layer => layer.kind) {
+    count = if run.size > 1 { " ({run.size} layers)" } else { "" }
+    rows.push([
+      "  {run[0].kind.title}{count}",
+      centimeters(run.sum(layer => layer.depth_mm())),
+      "{run.sum(layer => layer.effort())}",
+    ])
+  }
+
+  unicode.format_table(rows, [:left, :right, :right])
+    + "Digging: {digging(pack)}. An animal can dig up {snow.reach(pack.effort())}% of what it needs."
+}
+
+expect [0, 950, 2000, 9999, 12_900].map(tonnes) == ["0 t", "0.9 t", "2 t", "9.9 t", "12 t"]
+
+test "a snow pit shows the layers that make up the effort" {
+  var pack = Snowpack()
+  for water in [20, 30, 10] { pack.snowfall(water) }
+  pack.thaw(12, 15)
+  pack.freeze()
+  expect snow_pit(pack).lines() == [
+    "  Snow, from the top        Depth  Effort",
+    "  crust                    2.0 cm      80",
+    "  packed snow (2 layers)  19.2 cm      96",
+    "  ground ice               1.5 cm     450",
+    "Digging: hard (626). An animal can dig up 63% of what it needs.",
+  ]
+}
