@@ -2,8 +2,9 @@
 import random
 import ./animal { Animal, Fare }
 import ./calendar { Season, Week }
+import ./drift
 import ./herd { Book, Herd }
-import ./pasture { Pasture }
+import ./pasture { Meal, Pasture }
 import ./places { Place }
 import ./weather { Weather }
 import ./snow
@@ -81,6 +82,8 @@ pub fn Game.pass_week(edit self) -> Review? {
     @tend_pasture(index, week.season(), weather)
   }
 
+  appeals = @pastures.map(land => @appeal(land, weather))
+  @herd.wander(appeals, edit @rng)
   @herd.suffer_losses(week.season(), @camp, edit @rng)
   @week = week.next()
   if not week.ends_season() and @herd.size() > 0 { return none }
@@ -105,15 +108,26 @@ fn Game.tend_pasture(edit self, index: Int, season: Season, weather: Weather) {
   if wanted == 0 { return }
 
   meal = land.graze(wanted)
-  fare = Fare {
+  @herd.live_on(place, fare(land, meal, wanted, land.insects(season, weather)), edit @rng)
+  @tally.lichen_eaten += meal.lichen
+}
+
+// The animals judge a pasture by what it would give those on it, and a small band of newcomers.
+const newcomers_appetite = 300
+
+fn Game.appeal(self, land: Pasture, weather: Weather) -> Int {
+  wanted = @herd.appetite_at(land.place) + newcomers_appetite
+  offered = fare(land, land.offer(wanted), wanted, land.insects(@week.season(), weather))
+  drift.appeal(offered, land.lichen, land.place == @camp)
+}
+
+fn fare(land: Pasture, meal: Meal, wanted: Int, insects: snow.Percent) -> Fare {
+  Fare {
     greens: share(meal.greens, wanted),
     lichen: share(meal.lichen, wanted),
     effort: land.snow.effort(),
-    insects: land.insects(season, weather),
+    insects,
   }
-
-  @herd.live_on(place, fare, edit @rng)
-  @tally.lichen_eaten += meal.lichen
 }
 
 // The share of its appetite that each animal gets, when a herd that wants `wanted` finds `found`.

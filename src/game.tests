@@ -25,3 +25,34 @@ test "under snow, the lichen that's gone is the lichen that was eaten" {
   eaten = game.pass_season().tally.lichen_eaten
   expect eaten > 0 and game.pastures.sum(land => land.lichen) == before - eaten
 }
+
+// The same game, with the whole herd and the camp set down on one pasture.
+fn Game.settled_on(self, place: Place) -> Game {
+  Game { ..self, camp: place, herd: Herd(@herd.animals.map(each => Animal { ..each, at: place })) }
+}
+
+fn Game.pass_until(edit self, season: Season) {
+  while @week.season() != season { _ = @pass_week() }
+}
+
+test "most of a herd stays at a good camp" {
+  var game = Game(each(1..4), 1)
+  _ = game.pass_season()
+  expect game.herd.size() * 3 / 4 < game.herd.count_at(game.camp) < game.herd.size()
+}
+
+test "the herd leaves the mire when the insects rise" {
+  var game = Game(each(1..4), 1)
+  game.pass_until(:summer)
+  game = game.settled_on(:cloudmire)
+  _ = game.pass_season()
+  expect game.herd.count_at(:cloudmire) < game.herd.size() * 2 / 3
+}
+
+test "the herd leaves a locked pasture for one where it can dig" {
+  var game = Game(each(1..4), 3)
+  while game.pasture(:lakemoor).snow.effort() < snow.locked_effort { _ = game.pass_week() }
+  game = game.settled_on(:lakemoor)
+  for _ in 0..6 { _ = game.pass_week() }
+  expect game.herd.count_at(:ravenwood) > game.herd.count_at(:lakemoor)
+}

@@ -2,6 +2,7 @@
 import random
 import ./animal { Animal, Fare, Kind }
 import ./calendar { Season }
+import ./drift
 import ./places { Place }
 
 // What has happened to the head count since the book was opened.
@@ -72,6 +73,13 @@ pub fn Herd.live_on(edit self, place: Place, fare: Fare, edit rng: random.Rng) {
   for edit each in @animals {
     if each.at == place { each.live_on(fare, edit rng) }
   }
+}
+
+// `appeals` is in the order of Place.all.
+pub fn Herd.wander(edit self, appeals: [Int], edit rng: random.Rng) {
+  claim @book == old @book
+
+  for edit each in @animals { each.at = drift.wander(each.at, appeals, edit rng) }
 }
 
 // A week's deaths and strays.
