@@ -15,7 +15,13 @@ pub table Kind | one: Str | many: Str | appetite: Size {
 pub type Condition = Int where 0 <= it <= 1000
 
 // `age` counts the calving seasons since the animal was born.
-pub data Animal { is_female: Bool, age: Size, condition: Condition, at: Place }
+pub data Animal {
+  is_female: Bool,
+  age: Size,
+  condition: Condition,
+  at: Place,
+  is_pregnant: Bool = false,
+}
 
 pub fn Animal.kind(self) -> Kind {
   if @age == 0 { :calf } else if @is_female { :cow } else { :bull }
@@ -46,6 +52,33 @@ pub fn Animal.live_on(edit self, fare: Fare, edit rng: random.Rng) {
   digging = min(fare.effort, snow.locked_effort) * (100 - fare.feed) / 8000
   loss = hunger + digging + fare.lichen / 20 + fare.insects / 2
   @change_condition(gain - loss + rng.between(-12, 12))
+}
+
+// One bull serves this many cows.
+pub const cows_per_bull = 15
+
+// At the rut, a cow conceives if she's fat enough and a bull finds her. `served` is the share of
+// the cows that the bulls can get to. Yearlings conceive half as often.
+pub fn Animal.mate(edit self, served: Percent, edit rng: random.Rng) {
+  claim if @is_pregnant { @kind() == :cow and served > 0 }
+
+  readiness = ((@condition - 400) / 4).clamp(0, 92) / if @age == 1 { 2 } else { 1 }
+  @is_pregnant = @kind() == :cow and rng.below(10_000) < readiness * served
+}
+
+// Ends a pregnancy, and returns the calf if it lives. A cow that the winter left thin often loses
+// it.
+pub fn Animal.calve(edit self, edit rng: random.Rng) -> Animal? {
+  claim not @is_pregnant
+  claim if result is some(calf) { (old self).is_pregnant and calf.age == 0 and calf.at == @at }
+
+  if not @is_pregnant { return none }
+  @is_pregnant = false
+  if rng.below(100) >= ((@condition - 200) / 4).clamp(0, 96) { return none }
+
+  calf = Animal { is_female: rng.below(2) == 0, age: 0, condition: @condition, at: @at }
+  @change_condition(-50)
+  calf
 }
 
 pub type Fate = starves | is_killed | dies_old | strays

@@ -84,6 +84,8 @@ pub fn Game.pass_week(edit self) -> Review? {
 
   appeals = @pastures.map(land => @appeal(land, weather))
   @herd.wander(appeals, edit @rng)
+  if week.is_rut() { @herd.rut(edit @rng) }
+  if week.is_calving() { @herd.calve(edit @rng) }
   @herd.suffer_losses(week.season(), @camp, edit @rng)
   @week = week.next()
   if not week.ends_season() and @herd.size() > 0 { return none }

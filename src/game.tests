@@ -56,3 +56,10 @@ test "the herd leaves a locked pasture for one where it can dig" {
   for _ in 0..6 { _ = game.pass_week() }
   expect game.herd.count_at(:ravenwood) > game.herd.count_at(:lakemoor)
 }
+
+test "calves are born in spring, and only then" {
+  var game = Game(1, 1)
+  for season in Season.all {
+    expect (game.pass_season().book.born > 0) == (season == :spring)
+  }
+}

@@ -82,6 +82,34 @@ pub fn Herd.wander(edit self, appeals: [Int], edit rng: random.Rng) {
   for edit each in @animals { each.at = drift.wander(each.at, appeals, edit rng) }
 }
 
+pub fn Herd.rut(edit self, edit rng: random.Rng) {
+  claim @book == old @book
+
+  cows = @count(:cow)
+  if cows == 0 { return }
+  served = min(@count(:bull) * animal.cows_per_bull * 100 / cows, 100)
+  for edit each in @animals { each.mate(served, edit rng) }
+}
+
+// Last year's calves grow up, and this year's are born.
+pub fn Herd.calve(edit self, edit rng: random.Rng) {
+  claim @book == Book { ..old @book, born: @book.born }
+  claim 0 <= @book.born - old @book.born <= (old @animals).count(each => each.is_pregnant)
+
+  var calves = List<Animal>()
+  for index in 0..@animals.size {
+    invariant calves.size <= (old @animals)[..index].count(each => each.is_pregnant)
+    invariant every later in index..@animals.size { @animals[later] == (old @animals)[later] }
+
+    edit each = @animals[index]
+    each.age += 1
+    if each.calve(edit rng) is some(calf) { calves.push(calf) }
+  }
+
+  @book.born += calves.size
+  @animals.append(calves)
+}
+
 // A week's deaths and strays.
 pub fn Herd.suffer_losses(edit self, season: Season, camp: Place, edit rng: random.Rng) {
   claim @book.opening == old @book.opening and @book.sold == old @book.sold

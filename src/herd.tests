@@ -39,3 +39,25 @@ test "only animals away from the camp stray, and only old ones die of age" {
   elders.pass_weeks(20, Fare { feed: 100 }, :pineheath)
   expect elders.book.died_old > 0
 }
+
+// The calves born to 300 cows in this condition at the rut, and in this one in spring.
+fn calves_born(bulls: Int, at_rut: animal.Condition, in_spring: animal.Condition) -> Int {
+  var herd = herd_of([(300, Animal { ..cow, condition: at_rut }), (bulls, bull), (50, calf)])
+  var rng = random.new(1)
+  herd.rut(edit rng)
+  for edit each in herd.animals { each.condition = in_spring }
+  herd.calve(edit rng)
+
+  // Last year's calves have grown up.
+  expect herd.count(:calf) == herd.book.born
+  herd.book.born
+}
+
+test "calves need bulls, a fat autumn and a bearable winter" {
+  expect 250 < calves_born(20, 850, 650) < 290
+  expect 110 < calves_born(10, 850, 650) < 160
+  expect 110 < calves_born(20, 850, 400) < 160
+  expect calves_born(0, 850, 650) == 0
+  expect calves_born(20, 400, 650) == 0
+  expect calves_born(20, 850, 200) == 0
+}
