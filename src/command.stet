@@ -1,7 +1,8 @@
 // Reads a line that the player typed.
+import ./game { Order }
 import ./places { Place }
 
-pub type Command = next | week | range | look(Place) | help | quit
+pub type Command = order(Order) | next | week | range | look(Place) | help | quit
 
 // Says what to type instead.
 pub data Unclear { advice: Text }
@@ -11,6 +12,9 @@ fn unclear(advice: Str) -> Unclear { Unclear { advice } }
 pub fn parse(line: Str) -> Command {
   lower = line.lower_ascii()
   match lower.words().list() {
+    ["move" | "m", name] => :order(:move(parse_place(name)))
+    ["move" | "m", ..] => fail unclear("Name one pasture, as in \"move pineheath\".")
+    ["gather" | "g"] => :order(:gather)
     ["next" | "n"] => :next
     ["week" | "w"] => :week
     ["range" | "r"] => :range

@@ -8,3 +8,6 @@ test "a pasture's first letter names it" {
   place = each(Place.all)
   expect parse("look {place.title.first_bytes(1)}") == :look(place)
 }
+
+expect parse("m p") == :order(:move(:pineheath))
+expect parse("gather") == :order(:gather)

@@ -1,4 +1,6 @@
 // The whole state of a game, and the week that moves it on.
+part orders
+
 import random
 import ./animal { Animal, Fare }
 import ./calendar { Season, Week }
@@ -24,10 +26,18 @@ pub type Game {
   pub readonly pastures: List<Pasture>,          // in the order of Place.all
   pub readonly herd: Herd,
   pub readonly camp: Place,
+  pub readonly crowns: Int = 3000,  // negative when the family is in debt
+  is_gathered: Bool = false,        // until the week ends
   tally: Tally,
   rng: random.Rng,
 }
   claim @pastures.size == Place.all.size
+
+  // Only the passing weeks touch the land.
+  claim every method except [pass_week, tend_pasture] { @pastures == old @pastures }
+
+// What the family spends on itself, at the end of each season.
+pub const living_cost = 1300
 
 const first_camp = Place.birchvale
 
@@ -88,8 +98,10 @@ pub fn Game.pass_week(edit self) -> Review? {
   if week.is_calving() { @herd.calve(edit @rng) }
   @herd.suffer_losses(week.season(), @camp, edit @rng)
   @week = week.next()
+  @is_gathered = false
   if not week.ends_season() and @herd.size() > 0 { return none }
 
+  @crowns -= living_cost
   tally = replace(edit @tally, Tally { opening_condition: @herd.condition() })
   Review { week, book: @herd.close_book(), tally }
 }

@@ -63,3 +63,29 @@ test "calves are born in spring, and only then" {
     expect (game.pass_season().book.born > 0) == (season == :spring)
   }
 }
+
+test "a migration takes the animals at the camp, and tires them by its length" {
+  var game = Game(1, 1)
+  _ = game.pass_season()
+  before = game.herd.animals
+  expect game.obey(:move(:cloudmire)) == :moved(before.count(each => each.at == :birchvale), 2)
+  expect game.camp == :cloudmire
+  for index, each in before {
+    driven = Animal { ..each, at: :cloudmire, condition: each.condition - 24 }
+    expect game.herd.animals[index] == if each.at == :birchvale { driven } else { each }
+  }
+
+  expect game.obey(:move(:cloudmire)) fails :already_there
+}
+
+test "a gathering collects the herd and some strays, once a week" {
+  var game = Game(1, 1)
+  game.pass_until(:spring_winter)
+  (size, strays, crowns) = (game.herd.size(), game.herd.strays.size, game.crowns)
+  :gathered(found) = game.obey(:gather) else panic("it should gather")
+  expect 0 < found < strays and game.herd.book.returned == found
+  expect game.herd.count_at(game.camp) == size + found and game.crowns == crowns - 250
+  expect game.obey(:gather) fails :already_gathered
+  _ = game.pass_week()
+  expect game.obey(:gather) is :gathered(_)
+}

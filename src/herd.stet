@@ -91,7 +91,8 @@ pub fn Herd.rut(edit self, edit rng: random.Rng) {
   for edit each in @animals { each.mate(served, edit rng) }
 }
 
-// Last year's calves grow up, and this year's are born.
+// Last year's calves grow up, and this year's are born. Strays that nobody fetched are gone for
+// good.
 pub fn Herd.calve(edit self, edit rng: random.Rng) {
   claim @book == Book { ..old @book, born: @book.born }
   claim 0 <= @book.born - old @book.born <= (old @animals).count(each => each.is_pregnant)
@@ -108,6 +109,7 @@ pub fn Herd.calve(edit self, edit rng: random.Rng) {
 
   @book.born += calves.size
   @animals.append(calves)
+  @strays.clear()
 }
 
 // A week's deaths and strays.
@@ -133,4 +135,48 @@ pub fn Herd.suffer_losses(edit self, season: Season, camp: Place, edit rng: rand
   }
 
   @animals = kept
+}
+
+// The condition that an animal loses on each leg of a migration, and in a gathering.
+const leg_toll = 12
+const gathering_toll = 15
+
+// A calf that's driven in the spring of its birth suffers this many times as much.
+const newborn_strain = 8
+
+fn strain(each: Animal, season: Season) -> Int {
+  if each.kind() == :calf and season == :spring { newborn_strain } else { 1 }
+}
+
+// Drives the animals on one pasture to another. The rest stay where they are.
+pub fn Herd.drive(edit self, from: Place, to: Place, season: Season) {
+  claim @book == old @book
+
+  for edit each in @animals {
+    if each.at != from { continue }
+    each.at = to
+    each.change_condition(-leg_toll * from.distance(to) * strain(each, season))
+  }
+}
+
+const strays_found_percent = 60
+
+// Brings every animal to the camp. The neighbors bring the strays that they've found, and the
+// others are gone for good.
+pub fn Herd.gather(edit self, camp: Place, season: Season, edit rng: random.Rng) {
+  claim @book == Book { ..old @book, returned: @book.returned }
+  claim 0 <= @book.returned - old @book.returned <= (old @strays).size and @strays.is_empty()
+  claim every each in @animals { each.at == camp }
+
+  while @strays.pop() is some(stray) {
+    if rng.below(100) < strays_found_percent {
+      @animals.push(stray)
+      @book.returned += 1
+    }
+  }
+
+  for edit each in @animals {
+    each.at = camp
+    each.change_condition(-gathering_toll * strain(each, season))
+  }
 }

@@ -61,3 +61,11 @@ test "calves need bulls, a fat autumn and a bearable winter" {
   expect calves_born(20, 400, 650) == 0
   expect calves_born(20, 850, 200) == 0
 }
+
+test "driving is hard on newborn calves" {
+  var herd = herd_of([(1, cow), (1, calf)])
+  herd.drive(:pineheath, :lakemoor, :spring)
+  expect herd.animals.map(each => each.condition) == [788, 704]
+  herd.drive(:lakemoor, :pineheath, :spring_summer)
+  expect herd.animals.map(each => each.condition) == [776, 692]
+}

@@ -1,11 +1,13 @@
 // Answers each line that the player types.
 import ./command { Command }
-import ./game { Game }
+import ./game { Game, Order, Outcome, Refusal }
 import ./views
 
 pub data Reply { text: Text, is_last: Bool = false }
 
 const help = """
+  move (m) PASTURE    migrate with the animals at the camp. Each leg costs condition
+  gather (g)          bring all the animals to the camp, and ask after strays
   next (n)            play to the end of the season
   week (w)            play one week
   range (r)           every pasture's reindeer, food and snow
@@ -23,6 +25,7 @@ fn overview(game: Game) -> Text { "{views.range(game)}\n\n{views.status(game)}" 
 pub fn answer(edit game: Game, line: Str) -> Reply {
   wish = command.parse(line) catch e { return Reply { text: e.advice } }
   text: Text = match wish {
+    :order(order) => carry_out(edit game, order)
     :next => play(edit game, is_one_week: false)
     :week => play(edit game, is_one_week: true)
     :range => overview(game)
@@ -37,4 +40,31 @@ pub fn answer(edit game: Game, line: Str) -> Reply {
 fn play(edit game: Game, is_one_week: Bool) -> Text {
   while game.pass_week() is none and not is_one_week {}
   if game.is_over() { "The game is over." } else { overview(game) }
+}
+
+fn carry_out(edit state: Game, order: Order) -> Text {
+  outcome = state.obey(order) catch refusal { return explain(refusal) }
+  confirm(outcome, state)
+}
+
+fn confirm(outcome: Outcome, state: Game) -> Text {
+  match outcome {
+    :moved(animals, legs) => {
+      behind = state.herd.size() - state.herd.count_at(state.camp)
+      "You drive {animals} reindeer {legs.with_noun("leg", "legs")} to {state.camp.title}."
+        + if behind > 0 { " That leaves {behind} on other pastures." } else { "" }
+    }
+    :gathered(strays) => {
+      found = strays.with_noun("stray", "strays")
+      "You gather {views.head_count(state)} for {views.crowns(game.gathering_cost)}."
+        + if strays > 0 { " The neighbors brought back {found}." } else { "" }
+    }
+  }
+}
+
+fn explain(refusal: Refusal) -> Text {
+  match refusal {
+    :already_there => "The camp is already there."
+    :already_gathered => "You've already gathered the herd this week."
+  }
 }

@@ -11,6 +11,8 @@ pub fn tonnes(kilograms: Int) -> Text {
   "{kilograms / 1000}.{kilograms % 1000 / 100} t"
 }
 
+pub fn crowns(amount: Int) -> Text { "{amount.with_commas()} kr" }
+
 pub fn years(count: Int) -> Text { count.with_noun("year", "years") }
 
 // The player sees condition out of 100.
@@ -45,6 +47,7 @@ pub fn status(game: Game) -> Text {
     "Year {week.year()} of {game.years}, {season.title}, week {week.of_season()} of {season.weeks}.",
     "Herd: {head_count(game)}, {condition(herd.condition())}. "
       + "{herd.count_at(game.camp)} at the camp on {game.camp.title}.",
+    "Purse: {crowns(game.crowns)}.",
   ].join("\n")
 }
 
