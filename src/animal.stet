@@ -4,11 +4,11 @@ import ./calendar { Season }
 import ./places { Place }
 import ./snow { Percent }
 
-// `appetite` is in kilograms a week.
-pub table Kind | one: Str | many: Str | appetite: Size {
-  cow          | "cow"    | "cows"    | 14
-  bull         | "bull"   | "bulls"   | 18
-  calf         | "calf"   | "calves"  | 9
+// `appetite` is in kilograms a week. `price` is in crowns, for an animal whose condition is 800.
+pub table Kind | one: Str | many: Str | appetite: Size | price: Int {
+  cow          | "cow"    | "cows"    | 14             | 150
+  bull         | "bull"   | "bulls"   | 18             | 190
+  calf         | "calf"   | "calves"  | 9              | 90
 }
 
 // From skin and bone to as fat as a reindeer gets.
@@ -26,6 +26,8 @@ pub data Animal {
 pub fn Animal.kind(self) -> Kind {
   if @age == 0 { :calf } else if @is_female { :cow } else { :bull }
 }
+
+pub fn Animal.price(self) -> Int { @kind().price * (200 + @condition) / 1000 }
 
 // Condition levels off at both ends of its scale.
 pub fn Animal.change_condition(edit self, change: Int) {

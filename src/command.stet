@@ -1,5 +1,6 @@
 // Reads a line that the player typed.
-import ./game { Order }
+import ./animal { Kind }
+import ./game { Amount, Order }
 import ./places { Place }
 
 pub type Command = order(Order) | next | week | range | look(Place) | help | quit
@@ -15,6 +16,8 @@ pub fn parse(line: Str) -> Command {
     ["move" | "m", name] => :order(:move(parse_place(name)))
     ["move" | "m", ..] => fail unclear("Name one pasture, as in \"move pineheath\".")
     ["gather" | "g"] => :order(:gather)
+    ["sell" | "s", count, kind] => :order(:sell(parse_amount(count), parse_kind(kind)))
+    ["sell" | "s", ..] => fail unclear("Say how many of what, as in \"sell 40 calves\".")
     ["next" | "n"] => :next
     ["week" | "w"] => :week
     ["range" | "r"] => :range
@@ -33,4 +36,18 @@ fn parse_place(word: Str) -> Place {
   }
 
   fail unclear("There's no such pasture. Type \"range\" for their names.")
+}
+
+fn parse_amount(word: Str) -> Amount {
+  advice = "Give the amount as a whole number from 1 up, of a sensible size."
+  number = word.to_int() else fail unclear(advice)
+  Amount.of(number) else fail unclear(advice)
+}
+
+fn parse_kind(word: Str) -> Kind {
+  for kind in Kind.all {
+    if word == kind.one or word == kind.many { return kind }
+  }
+
+  fail unclear("You can sell cows, bulls or calves.")
 }

@@ -11,3 +11,10 @@ test "a pasture's first letter names it" {
 
 expect parse("m p") == :order(:move(:pineheath))
 expect parse("gather") == :order(:gather)
+expect parse("sell 40 calves") == :order(:sell(40, :calf))
+expect parse("s 1 bull") == :order(:sell(1, :bull))
+
+test "a sale needs an amount and a kind" {
+  words = each("0 cows", "-3 cows", "1.5 cows", "99999999999999999999 cows", "3 dogs", "3", "")
+  expect parse("sell {words}") fails Unclear { .. }
+}

@@ -2,7 +2,7 @@
 part orders
 
 import random
-import ./animal { Animal, Fare }
+import ./animal { Animal, Fare, Kind }
 import ./calendar { Season, Week }
 import ./drift
 import ./herd { Book, Herd }

@@ -89,3 +89,19 @@ test "a gathering collects the herd and some strays, once a week" {
   _ = game.pass_week()
   expect game.obey(:gather) is :gathered(_)
 }
+
+test "a sale needs a gathering, the animals and a buyer" {
+  var game = Game(1, 1)
+  expect game.obey(:sell(5, :bull)) fails :not_gathered
+  _ = game.obey(:gather)
+  expect game.obey(:sell(each(21, Int.max_value()), :bull)) fails :too_few(:bull)
+
+  before = game.crowns
+  :sold(takings) = game.obey(:sell(20, :bull)) else panic("it should sell")
+  expect 3500 < takings < 4000 and game.crowns == before + takings
+  expect game.herd.count(:bull) == 0 and game.pass_season().book.sold == 20
+
+  game.pass_until(:spring)
+  _ = game.obey(:gather)
+  expect game.obey(:sell(1, :cow)) fails :no_buyer
+}

@@ -69,3 +69,14 @@ test "driving is hard on newborn calves" {
   herd.drive(:lakemoor, :pineheath, :spring_summer)
   expect herd.animals.map(each => each.condition) == [776, 692]
 }
+
+test "male calves and old cows are sold first, and fat animals fetch more" {
+  var herd = herd_of([
+    (2, calf),
+    (2, Animal { ..calf, is_female: false }),
+    (2, cow),
+    (1, Animal { ..cow, age: 9, condition: 300 }),
+  ])
+  expect herd.sell(3, :calf) == 270 and herd.sell(1, :cow) == 75
+  expect herd.animals == [cow, cow, calf] and herd.book.sold == 4
+}

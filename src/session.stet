@@ -8,6 +8,7 @@ pub data Reply { text: Text, is_last: Bool = false }
 const help = """
   move (m) PASTURE    migrate with the animals at the camp. Each leg costs condition
   gather (g)          bring all the animals to the camp, and ask after strays
+  sell (s) N KIND     sell cows, bulls or calves, in the week of a gathering
   next (n)            play to the end of the season
   week (w)            play one week
   range (r)           every pasture's reindeer, food and snow
@@ -43,7 +44,7 @@ fn play(edit game: Game, is_one_week: Bool) -> Text {
 }
 
 fn carry_out(edit state: Game, order: Order) -> Text {
-  outcome = state.obey(order) catch refusal { return explain(refusal) }
+  outcome = state.obey(order) catch refusal { return explain(refusal, state) }
   confirm(outcome, state)
 }
 
@@ -59,12 +60,19 @@ fn confirm(outcome: Outcome, state: Game) -> Text {
       "You gather {views.head_count(state)} for {views.crowns(game.gathering_cost)}."
         + if strays > 0 { " The neighbors brought back {found}." } else { "" }
     }
+    :sold(takings) => {
+      "The buyer pays {views.crowns(takings)}, so your purse is at {views.crowns(state.crowns)}. "
+        + "You keep {views.head_count(state)}."
+    }
   }
 }
 
-fn explain(refusal: Refusal) -> Text {
+fn explain(refusal: Refusal, state: Game) -> Text {
   match refusal {
     :already_there => "The camp is already there."
     :already_gathered => "You've already gathered the herd this week."
+    :no_buyer => "No buyer comes until autumn."
+    :not_gathered => "You have to gather the herd before you can sell."
+    :too_few(kind) => "You have only {state.herd.count(kind).with_noun(kind.one, kind.many)}."
   }
 }
