@@ -1,5 +1,6 @@
 // Reads a line that the player typed.
 import ./animal { Kind }
+import ./feed { Ration }
 import ./game { Amount, Order }
 import ./places { Place }
 
@@ -18,6 +19,10 @@ pub fn parse(line: Str) -> Command {
     ["gather" | "g"] => :order(:gather)
     ["sell" | "s", count, kind] => :order(:sell(parse_amount(count), parse_kind(kind)))
     ["sell" | "s", ..] => fail unclear("Say how many of what, as in \"sell 40 calves\".")
+    ["buy" | "b", tonnes] => :order(:buy(parse_amount(tonnes)))
+    ["buy" | "b", ..] => fail unclear("Say how many tonnes of feed, as in \"buy 10\".")
+    ["feed" | "f", name] if Ration.from_name(name) is some(ration) => :order(:feed(ration))
+    ["feed" | "f", ..] => fail unclear("Say \"feed off\", \"feed topup\" or \"feed full\".")
     ["next" | "n"] => :next
     ["week" | "w"] => :week
     ["range" | "r"] => :range

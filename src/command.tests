@@ -13,6 +13,9 @@ expect parse("m p") == :order(:move(:pineheath))
 expect parse("gather") == :order(:gather)
 expect parse("sell 40 calves") == :order(:sell(40, :calf))
 expect parse("s 1 bull") == :order(:sell(1, :bull))
+expect parse("buy 12") == :order(:buy(12))
+expect parse("feed full") == :order(:feed(:full))
+expect parse("feed 12") fails Unclear { .. }
 
 test "a sale needs an amount and a kind" {
   words = each("0 cows", "-3 cows", "1.5 cows", "99999999999999999999 cows", "3 dogs", "3", "")

@@ -5,8 +5,9 @@ import random
 import ./animal { Animal, Fare, Kind }
 import ./calendar { Season, Week }
 import ./drift
+import ./feed { Dinner, Ration }
 import ./herd { Book, Herd }
-import ./pasture { Meal, Pasture }
+import ./pasture { Pasture }
 import ./places { Place }
 import ./weather { Weather }
 import ./snow
@@ -14,7 +15,7 @@ import ./snow
 pub type Years = Int where it >= 1
 
 // What the herd has lived through since the season began. Food is in kilograms.
-pub data Tally { opening_condition: Int, lichen_eaten: Int = 0 }
+pub data Tally { opening_condition: Int, lichen_eaten: Int = 0, feed_eaten: Int = 0 }
 
 // A season that has just ended. `week` is its last.
 pub data Review { week: Week, book: Book, tally: Tally }
@@ -26,6 +27,7 @@ pub type Game {
   pub readonly pastures: List<Pasture>,          // in the order of Place.all
   pub readonly herd: Herd,
   pub readonly camp: Place,
+  pub readonly store: feed.Store = feed.Store(),
   pub readonly crowns: Int = 3000,  // negative when the family is in debt
   is_gathered: Bool = false,        // until the week ends
   tally: Tally,
@@ -121,9 +123,10 @@ fn Game.tend_pasture(edit self, index: Int, season: Season, weather: Weather) {
   land.grow(season)
   if wanted == 0 { return }
 
-  meal = land.graze(wanted)
-  @herd.live_on(place, fare(land, meal, wanted, land.insects(season, weather)), edit @rng)
-  @tally.lichen_eaten += meal.lichen
+  dinner = @store.dine(edit land, wanted, place == @camp)
+  @herd.live_on(place, fare(land, dinner, wanted, land.insects(season, weather)), edit @rng)
+  @tally.lichen_eaten += dinner.grazed.lichen
+  @tally.feed_eaten += dinner.feed
 }
 
 // The animals judge a pasture by what it would give those on it, and a small band of newcomers.
@@ -131,14 +134,22 @@ const newcomers_appetite = 300
 
 fn Game.appeal(self, land: Pasture, weather: Weather) -> Int {
   wanted = @herd.appetite_at(land.place) + newcomers_appetite
-  offered = fare(land, land.offer(wanted), wanted, land.insects(@week.season(), weather))
-  drift.appeal(offered, land.lichen, land.place == @camp)
+  is_camp = land.place == @camp
+  grazed = land.offer(wanted)
+  missing = wanted - grazed.greens - grazed.lichen
+  dinner = Dinner { grazed, feed: if is_camp { min(@store.on_offer(), missing) } else { 0 } }
+  drift.appeal(
+    fare(land, dinner, wanted, land.insects(@week.season(), weather)),
+    land.lichen,
+    is_camp,
+  )
 }
 
-fn fare(land: Pasture, meal: Meal, wanted: Int, insects: snow.Percent) -> Fare {
+fn fare(land: Pasture, dinner: Dinner, wanted: Int, insects: snow.Percent) -> Fare {
   Fare {
-    greens: share(meal.greens, wanted),
-    lichen: share(meal.lichen, wanted),
+    greens: share(dinner.grazed.greens, wanted),
+    lichen: share(dinner.grazed.lichen, wanted),
+    feed: share(dinner.feed, wanted),
     effort: land.snow.effort(),
     insects,
   }

@@ -105,3 +105,28 @@ test "a sale needs a gathering, the animals and a buyer" {
   _ = game.obey(:gather)
   expect game.obey(:sell(1, :cow)) fails :no_buyer
 }
+
+test "feed is bought with the purse and then on credit, and is dearer in winter" {
+  var game = Game(1, 1)
+  expect game.obey(:buy(each(65, Int.max_value()))) fails :too_dear(64)
+  expect game.obey(:buy(10)) == :bought(1700)
+  expect (game.crowns, game.store.kilograms) == (1300, 10_000)
+  _ = game.obey(:feed(:off))
+  game.pass_until(:winter)
+  expect game.obey(:buy(10)) == :bought(2600) and game.store.kilograms == 20_000
+}
+
+test "feed holds a herd together on a locked pasture, and keeps it alive" {
+  var hungry = Game(each(1..4), 3)
+  while hungry.pasture(:pineheath).snow.effort() < snow.locked_effort { _ = hungry.pass_week() }
+  hungry = Game { ..hungry.settled_on(:pineheath), crowns: 20_000 }
+  var fed = copy hungry
+  _ = fed.obey(:buy(100))
+  for _ in 0..6 {
+    _ = hungry.pass_week()
+    _ = fed.pass_week()
+  }
+
+  expect fed.herd.count_at(:pineheath) > hungry.herd.count_at(:pineheath)
+  expect fed.herd.condition() > hungry.herd.condition() + 100
+}

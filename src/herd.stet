@@ -54,7 +54,9 @@ pub fn Herd.condition(self) -> Int {
   if @animals.is_empty() { 0 } else { @animals.sum(each => each.condition) / @animals.size }
 }
 
-// The kilograms that the animals on this pasture want in a week.
+// The kilograms that the animals want in a week.
+pub fn Herd.appetite(self) -> Size { @animals.sum(each => each.kind().appetite) }
+
 pub fn Herd.appetite_at(self, place: Place) -> Size {
   @animals.sum(each => if each.at == place { each.kind().appetite } else { 0 })
 }

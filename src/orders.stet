@@ -3,12 +3,23 @@ part of game
 
 pub type Amount = Int where it >= 1
 
-pub type Order = move(Place) | gather | sell(Amount, Kind)
+pub type Order = move(Place) | gather | sell(Amount, Kind) | buy(Amount) | feed(Ration)
 
-pub type Refusal = already_there | already_gathered | no_buyer | not_gathered | too_few(Kind)
+pub type Refusal =
+  | already_there
+  | already_gathered
+  | no_buyer
+  | not_gathered
+  | too_few(Kind)
+  | too_dear(affordable: Int)
 
 // What an order did.
-pub type Outcome = moved(animals: Int, legs: Int) | gathered(strays: Int) | sold(takings: Int)
+pub type Outcome =
+  | moved(animals: Int, legs: Int)
+  | gathered(strays: Int)
+  | sold(takings: Int)
+  | bought(cost: Int)
+  | rationed
 
 // The helpers' wages. They'll work on credit, so that a family in debt can still gather and sell.
 pub const gathering_cost = 250
@@ -20,6 +31,11 @@ pub fn Game.obey(edit self, order: Order) -> Outcome {
     :move(place) => @move(place)
     :gather => @gather()
     :sell(count, kind) => @sell(count, kind)
+    :buy(tonnes) => @buy(tonnes)
+    :feed(ration) => {
+      @store.ration = ration
+      :rationed
+    }
   }
 }
 
@@ -55,4 +71,25 @@ fn Game.sell(edit self, count: Amount, kind: Kind) -> Outcome {
   takings = @herd.sell(count, kind)
   @crowns += takings
   :sold(takings)
+}
+
+// The most that the trader lets the family owe.
+pub const credit_limit = 8000
+
+// A tonne of feed costs more in the seasons when it has to be hauled over snow.
+pub table feed_price(season: Season) -> Int {
+  :spring_summer or :summer or :autumn_summer or :autumn => 170
+  :autumn_winter or :winter or :spring_winter or :spring => 260
+}
+
+fn Game.buy(edit self, tonnes: Amount) -> Outcome {
+  claim if succeeds { @crowns >= -credit_limit }
+
+  price = feed_price(@week.season())
+  affordable = max(@crowns + credit_limit, 0) / price
+  if tonnes > affordable { fail Refusal.too_dear(affordable) }
+
+  @crowns -= tonnes * price
+  @store.add(tonnes * 1000)
+  :bought(tonnes * price)
 }

@@ -9,6 +9,8 @@ const help = """
   move (m) PASTURE    migrate with the animals at the camp. Each leg costs condition
   gather (g)          bring all the animals to the camp, and ask after strays
   sell (s) N KIND     sell cows, bulls or calves, in the week of a gathering
+  buy (b) N           buy N tonnes of feed
+  feed (f) RATION     off, topup (what the camp's animals can't graze) or full
   next (n)            play to the end of the season
   week (w)            play one week
   range (r)           every pasture's reindeer, food and snow
@@ -64,6 +66,8 @@ fn confirm(outcome: Outcome, state: Game) -> Text {
       "The buyer pays {views.crowns(takings)}, so your purse is at {views.crowns(state.crowns)}. "
         + "You keep {views.head_count(state)}."
     }
+    :bought(cost) => "You pay {views.crowns(cost)}.\n{views.supplies(state)}"
+    :rationed => "From now on, {state.store.ration.meaning}.\n{views.supplies(state)}"
   }
 }
 
@@ -74,5 +78,6 @@ fn explain(refusal: Refusal, state: Game) -> Text {
     :no_buyer => "No buyer comes until autumn."
     :not_gathered => "You have to gather the herd before you can sell."
     :too_few(kind) => "You have only {state.herd.count(kind).with_noun(kind.one, kind.many)}."
+    :too_dear(affordable) => "Your purse and your credit will only stretch to {affordable} t."
   }
 }

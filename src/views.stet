@@ -47,8 +47,15 @@ pub fn status(game: Game) -> Text {
     "Year {week.year()} of {game.years}, {season.title}, week {week.of_season()} of {season.weeks}.",
     "Herd: {head_count(game)}, {condition(herd.condition())}. "
       + "{herd.count_at(game.camp)} at the camp on {game.camp.title}.",
-    "Purse: {crowns(game.crowns)}.",
+    supplies(game),
   ].join("\n")
+}
+
+pub fn supplies(state: Game) -> Text {
+  need = state.herd.appetite()
+  price = game.feed_price(state.week.season())
+  "Purse: {crowns(state.crowns)}. Feed: {tonnes(state.store.kilograms)} ({state.store.ration.name}), "
+    + "at {crowns(price)} a tonne. The herd eats {tonnes(need)} a week."
 }
 
 pub fn head_count(game: Game) -> Text {

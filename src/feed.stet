@@ -1,0 +1,42 @@
+// Purchased feed, and how it's combined with grazing. Amounts are in kilograms.
+import ./pasture { Meal, Pasture }
+
+pub table Ration | meaning: Str {
+  off            | "no feed is given"
+  topup          | "feed makes up for what the animals at the camp can't graze"
+  full           | "the animals at the camp live on feed, and spare the pasture"
+}
+
+pub type Store { pub readonly kilograms: Size = 0, pub ration: Ration = :topup }
+  claim every method except [add] { @kilograms <= old @kilograms }
+
+pub fn Store.new() -> Store { Store {} }
+
+pub fn Store.add(edit self, kilograms: Size) { @kilograms += kilograms }
+
+// The most that the family would hand out this week.
+pub fn Store.on_offer(self) -> Size {
+  if @ration == :off { 0 } else { @kilograms }
+}
+
+// All that the animals on one pasture ate in a week.
+pub data Dinner { grazed: Meal, feed: Size }
+
+// Feeds animals that want this much. Only those at the camp can be given feed.
+pub fn Store.dine(edit self, edit land: Pasture, wanted: Size, is_camp: Bool) -> Dinner {
+  claim result.feed <= old @kilograms and @kilograms == old @kilograms - result.feed
+  claim 0 <= result.grazed.lichen <= old land.lichen - land.lichen
+  claim 0 <= result.grazed.greens == old land.greens - land.greens
+  claim result.grazed.greens + result.grazed.lichen + result.feed <= wanted
+
+  // Nobody goes hungry at the camp while there's feed to give.
+  claim if is_camp and @ration != :off and @kilograms > 0 {
+    result.grazed.greens + result.grazed.lichen + result.feed == wanted
+  }
+
+  offered = if is_camp { min(@on_offer(), wanted) } else { 0 }
+  grazed = land.graze(if @ration == :full { wanted - offered } else { wanted })
+  feed = min(offered, wanted - grazed.greens - grazed.lichen)
+  @kilograms -= feed
+  Dinner { grazed, feed }
+}
