@@ -1,6 +1,7 @@
 // Answers each line that the player types.
 import ./command { Command }
 import ./game { Game, Order, Outcome, Refusal }
+import ./report
 import ./views
 
 pub data Reply { text: Text, is_last: Bool = false }
@@ -23,7 +24,11 @@ pub fn welcome(game: Game) -> Text {
   "EIGHT SEASONS OF REINDEER (seed {game.seed})\n\n{overview(game)}"
 }
 
-fn overview(game: Game) -> Text { "{views.range(game)}\n\n{views.status(game)}" }
+// The first year comes with advice.
+fn overview(state: Game) -> Text {
+  "{views.range(state)}\n\n{views.status(state)}"
+    + if state.week.year() == 1 { "\nAdvice: {report.advice(state.week.season())}" } else { "" }
+}
 
 pub fn answer(edit game: Game, line: Str) -> Reply {
   wish = command.parse(line) catch e { return Reply { text: e.advice } }
@@ -40,9 +45,15 @@ pub fn answer(edit game: Game, line: Str) -> Reply {
   Reply { text, is_last: game.is_over() }
 }
 
-fn play(edit game: Game, is_one_week: Bool) -> Text {
-  while game.pass_week() is none and not is_one_week {}
-  if game.is_over() { "The game is over." } else { overview(game) }
+fn play(edit state: Game, is_one_week: Bool) -> Text {
+  loop {
+    if state.pass_week() is some(review) {
+      after: Text = if state.is_over() { "The game is over." } else { overview(state) }
+      return "{report.season(review, state)}\n\n{after}"
+    }
+
+    if is_one_week { return overview(state) }
+  }
 }
 
 fn carry_out(edit state: Game, order: Order) -> Text {
