@@ -28,8 +28,9 @@ pub type Game {
   pub readonly herd: Herd,
   pub readonly camp: Place,
   pub readonly store: feed.Store = feed.Store(),
-  pub readonly crowns: Int = 3000,  // negative when the family is in debt
-  is_gathered: Bool = false,        // until the week ends
+  pub readonly fed_last_week: Size = 0,  // kilograms
+  pub readonly crowns: Int = 3000,       // negative when the family is in debt
+  is_gathered: Bool = false,             // until the week ends
   tally: Tally,
   rng: random.Rng,
 }
@@ -83,6 +84,7 @@ pub fn Game.pass_week(edit self) -> Review? {
 
   week = @week
   weather = Weather.of(@seed, week)
+  @fed_last_week = 0
   for index in 0..@pastures.size {
     invariant @week == week
     invariant every done in 0..index {
@@ -127,6 +129,7 @@ fn Game.tend_pasture(edit self, index: Int, season: Season, weather: Weather) {
   @herd.live_on(place, fare(land, dinner, wanted, land.insects(season, weather)), edit @rng)
   @tally.lichen_eaten += dinner.grazed.lichen
   @tally.feed_eaten += dinner.feed
+  @fed_last_week += dinner.feed
 }
 
 // The animals judge a pasture by what it would give those on it, and a small band of newcomers.

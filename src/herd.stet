@@ -49,6 +49,8 @@ pub fn Herd.count(self, kind: Kind) -> Int { @animals.count(each => each.kind() 
 
 pub fn Herd.count_at(self, place: Place) -> Int { @animals.count(each => each.at == place) }
 
+pub fn Herd.starving(self) -> Int { @animals.count(each => each.condition < animal.starving) }
+
 // The animals' mean condition, or 0 if there are none left.
 pub fn Herd.condition(self) -> Int {
   if @animals.is_empty() { 0 } else { @animals.sum(each => each.condition) / @animals.size }

@@ -20,7 +20,7 @@ test "the same seed and commands give the same game" with scenarios {
 test "nothing is read after quit, or after the last season" with scenarios {
   with_tool(() => {
     expect transcript("--seed 3", "quit\nnext\n").ends_with("Farewell.\n\n")
-    year = "next\n".repeat(8)
+    year = "week\n".repeat(52)
     expect transcript("--seed 3 --years 1", year)
       == transcript("--seed 3 --years 1", year + "help\n")
   })

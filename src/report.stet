@@ -1,6 +1,5 @@
 // The report at the end of each season.
 import unicode
-import ./animal
 import ./calendar { Season, Week }
 import ./game { Game, Review }
 import ./herd { Book }
@@ -59,7 +58,7 @@ fn condition(opening: Int, state: Game) -> Text {
     "{if change > 0 { "up" } else { "down" }} {change.abs()}"
   }
 
-  starving = state.herd.animals.count(each => each.condition < animal.starving)
+  starving = state.herd.starving()
   "{views.condition(now)}, {trend}" + if starving > 0 { ", with {starving} starving" } else { "" }
 }
 

@@ -2,6 +2,7 @@
 import ./command { Command }
 import ./game { Game, Order, Outcome, Refusal }
 import ./report
+import ./trouble
 import ./views
 
 pub data Reply { text: Text, is_last: Bool = false }
@@ -12,7 +13,7 @@ const help = """
   sell (s) N KIND     sell cows, bulls or calves, in the week of a gathering
   buy (b) N           buy N tonnes of feed
   feed (f) RATION     off, topup (what the camp's animals can't graze) or full
-  next (n)            play to the end of the season
+  next (n)            play to the end of the season, or until there's new trouble
   week (w)            play one week
   range (r)           every pasture's reindeer, food and snow
   look (l) PASTURE    one pasture, and the layers of its snow
@@ -24,10 +25,11 @@ pub fn welcome(game: Game) -> Text {
   "EIGHT SEASONS OF REINDEER (seed {game.seed})\n\n{overview(game)}"
 }
 
-// The first year comes with advice.
 fn overview(state: Game) -> Text {
-  "{views.range(state)}\n\n{views.status(state)}"
-    + if state.week.year() == 1 { "\nAdvice: {report.advice(state.week.season())}" } else { "" }
+  var lines: List<Text> = [views.range(state), "", views.status(state)]
+  for each in trouble.of(state) { lines.push("! {each.warning}") }
+  if state.week.year() == 1 { lines.push("Advice: {report.advice(state.week.season())}") }
+  lines.join("\n")
 }
 
 pub fn answer(edit game: Game, line: Str) -> Reply {
@@ -46,6 +48,8 @@ pub fn answer(edit game: Game, line: Str) -> Reply {
 }
 
 fn play(edit state: Game, is_one_week: Bool) -> Text {
+  // A trouble that the player has been shown doesn't stop the same command again.
+  known = trouble.of(state)
   loop {
     if state.pass_week() is some(review) {
       after: Text = if state.is_over() { "The game is over." } else { overview(state) }
@@ -53,6 +57,9 @@ fn play(edit state: Game, is_one_week: Bool) -> Text {
     }
 
     if is_one_week { return overview(state) }
+    if trouble.of(state).any(each => not known.has(each)) {
+      return "There's trouble, so you stop before the season's end.\n\n{overview(state)}"
+    }
   }
 }
 

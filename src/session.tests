@@ -1,0 +1,51 @@
+import ./snow
+import ./weather
+import ./calendar
+
+// Types each of these commands, and returns the last answer.
+fn type_in(edit state: Game, commands: Str) -> Text {
+  var text = ""
+  for line in commands.split(';') { text = answer(edit state, line).text }
+  text
+}
+
+// A game whose herd is on Pineheath, in the week that ice locked it.
+fn iced_in(seed: Int) -> Game {
+  var state = Game(seed, 10)
+  _ = type_in(edit state, "gather; sell 120 calves; next; move pineheath")
+  while state.pasture(:pineheath).snow.effort() < snow.locked_effort {
+    before = state.week.number
+    shown = type_in(edit state, "gather; next")
+    if state.pasture(:pineheath).snow.effort() >= snow.locked_effort {
+      expect shown.contains("! The animals at the camp can dig up less than half")
+    }
+
+    expect state.week.number > before
+  }
+
+  state
+}
+
+test "next stops in the week that ice locks the camp" {
+  state = iced_in(each(1..4))
+  expect weather.has_storm(state.seed, calendar.Week { number: state.week.number - 2 })
+}
+
+test "next stops while there's still time to buy more feed" {
+  var state = iced_in(2)
+  shown = type_in(edit state, "buy 5; next")
+  expect shown.starts_with("There's trouble") and shown.contains("less than a week of it left")
+  expect state.store.kilograms > 0
+}
+
+test "a quiet season runs to its report" {
+  var state = Game(1, 10)
+  expect type_in(edit state, "next").starts_with("=== Report for the autumn of year 1 ===")
+  expect trouble.of(state).is_empty()
+}
+
+test "a herd that's left behind is reported as scattered" {
+  var state = Game(1, 10)
+  shown = type_in(edit state, "next; next; move gullcape; next; next")
+  expect shown.contains("! Most of the herd is away from the camp.")
+}

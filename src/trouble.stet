@@ -1,0 +1,27 @@
+// The things that a herder would want to be woken for.
+import ./game { Game }
+import ./pasture
+import ./snow
+
+pub table Trouble | warning: Str {
+  hard_snow       | "The animals at the camp can dig up less than half of what they need."
+  thin_lichen     | "The lichen at the camp is too thin to fill the animals."
+  feed_low        | "The herd is relying on feed, and there's less than a week of it left."
+  starving        | "One animal in ten is starving."
+  scattered       | "Most of the herd is away from the camp."
+}
+
+pub fn of(state: Game) -> List<Trouble> { Trouble.all.filter(trouble => holds(trouble, state)) }
+
+fn holds(trouble: Trouble, state: Game) -> Bool {
+  (herd, land) = (state.herd, state.pasture(state.camp))
+  appetite = herd.appetite_at(state.camp)
+  match trouble {
+    :hard_snow => snow.reach(land.snow.effort()) < 50
+    :thin_lichen =>
+      land.lichen_percent() < pasture.thin_percent and land.offer(appetite).greens < appetite / 2
+    :feed_low => state.store.kilograms < state.fed_last_week
+    :starving => herd.starving() * 10 >= herd.size()
+    :scattered => herd.count_at(state.camp) * 2 < herd.size()
+  }
+}
