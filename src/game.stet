@@ -67,7 +67,18 @@ fn inherited_animals(edit rng: random.Rng) -> List<Animal> {
 
 pub fn Game.pasture(self, place: Place) -> read Pasture { @pastures[Int(place)] }
 
-pub fn Game.is_over(self) -> Bool { @week.year() > @years or @herd.size() == 0 }
+pub type Ending = no_herd | bankrupt | handover
+
+// The trader calls in a debt once a year, as winter begins, when the autumn's sales are done.
+pub fn Game.ending(self) -> Ending? {
+  is_reckoning = @week.season() == :winter and @week.of_season() == 1
+  if @herd.size() == 0 { return :no_herd }
+  if is_reckoning and @crowns < -credit_limit { return :bankrupt }
+  if @week.year() > @years { return :handover }
+  none
+}
+
+pub fn Game.is_over(self) -> Bool { @ending() is not none }
 
 // A week adds at most 0.2% of a full mat, and nothing outside the growing seasons.
 spec fn grew_slowly(before: Pasture, after: Pasture, season: Season) -> Bool {

@@ -1,6 +1,7 @@
 // Answers each line that the player types.
 import ./command { Command }
 import ./game { Game, Order, Outcome, Refusal }
+import ./legacy
 import ./report
 import ./trouble
 import ./views
@@ -17,12 +18,25 @@ const help = """
   week (w)            play one week
   range (r)           every pasture's reindeer, food and snow
   look (l) PASTURE    one pasture, and the layers of its snow
+  goals               what you have to hand over, and how you stand
   help (?), quit
   A pasture's first letter is enough to name it.
   """
 
-pub fn welcome(game: Game) -> Text {
-  "EIGHT SEASONS OF REINDEER (seed {game.seed})\n\n{overview(game)}"
+pub fn welcome(state: Game) -> Text {
+  """
+    EIGHT SEASONS OF REINDEER (seed {state.seed})
+
+    In {views.years(state.years)} your daughter will take over the herd, and the range has to last for her.
+    Your reindeer dig for lichen all winter, and it takes years to grow back. About one winter in
+    three, rain on the snow locks the usual pastures under ice. Keep something back for those.
+
+    {legacy.standing(state)}
+
+    {help}
+
+    {overview(state)}
+    """
 }
 
 fn overview(state: Game) -> Text {
@@ -40,11 +54,13 @@ pub fn answer(edit game: Game, line: Str) -> Reply {
     :week => play(edit game, is_one_week: true)
     :range => overview(game)
     :look(place) => views.look(game, place)
+    :goals => legacy.standing(game)
     :help => help
     :quit => return Reply { text: "You leave the herd to the wind. Farewell.", is_last: true }
   }
 
-  Reply { text, is_last: game.is_over() }
+  ending = game.ending() else return Reply { text }
+  Reply { text: "{text}\n\n{legacy.epilogue(game, ending)}", is_last: true }
 }
 
 fn play(edit state: Game, is_one_week: Bool) -> Text {
@@ -52,8 +68,8 @@ fn play(edit state: Game, is_one_week: Bool) -> Text {
   known = trouble.of(state)
   loop {
     if state.pass_week() is some(review) {
-      after: Text = if state.is_over() { "The game is over." } else { overview(state) }
-      return "{report.season(review, state)}\n\n{after}"
+      shown = report.season(review, state)
+      return if state.is_over() { shown } else { "{shown}\n\n{overview(state)}" }
     }
 
     if is_one_week { return overview(state) }

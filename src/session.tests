@@ -49,3 +49,30 @@ test "a herd that's left behind is reported as scattered" {
   shown = type_in(edit state, "next; next; move gullcape; next; next")
   expect shown.contains("! Most of the herd is away from the camp.")
 }
+
+test "selling the last animal ends the game" {
+  var state = Game(1, 10)
+  _ = type_in(edit state, "gather; sell 200 cows; sell 130 calves")
+  reply = answer(edit state, "sell 20 bulls")
+  expect reply.is_last and reply.text.contains("nothing to hand on.\nYou lose.")
+}
+
+test "a debt past the limit is only called in as winter begins" {
+  var state = Game(1, 10)
+  _ = type_in(edit state, "buy 64; feed off; next")
+  expect state.crowns < -game.credit_limit and not state.is_over()
+
+  var thrifty = copy state
+  expect type_in(edit state, "move pineheath; next").contains("The trader takes the herd.")
+  _ = type_in(edit thrifty, "gather; sell 100 calves; move pineheath; next")
+  expect thrifty.week.season() == :winter and not thrifty.is_over()
+}
+
+test "the handover names each goal that was missed" {
+  var state = Game(1, 1)
+  var shown = type_in(edit state, "gather; sell 100 cows; move pineheath")
+  while not state.is_over() { shown = type_in(edit state, "next") }
+  expect shown.contains(
+    "your daughter takes over the herd.\nThere are too few cows to keep a family.\nYou lose."
+  )
+}
