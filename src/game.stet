@@ -29,7 +29,7 @@ pub type Game {
   pub readonly camp: Place,
   pub readonly store: feed.Store = feed.Store(),
   pub readonly fed_last_week: Size = 0,  // kilograms
-  pub readonly crowns: Int = 3000,       // negative when the family is in debt
+  pub readonly crowns: Int = 5000,       // negative when the family is in debt
   is_gathered: Bool = false,             // until the week ends
   tally: Tally,
   rng: random.Rng,
@@ -40,7 +40,7 @@ pub type Game {
   claim every method except [pass_week, tend_pasture] { @pastures == old @pastures }
 
 // What the family spends on itself, at the end of each season.
-pub const living_cost = 1300
+pub const living_cost = 1500
 
 const first_camp = Place.birchvale
 

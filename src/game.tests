@@ -108,9 +108,9 @@ test "a sale needs a gathering, the animals and a buyer" {
 
 test "feed is bought with the purse and then on credit, and is dearer in winter" {
   var game = Game(1, 1)
-  expect game.obey(:buy(each(65, Int.max_value()))) fails :too_dear(64)
+  expect game.obey(:buy(each(77, Int.max_value()))) fails :too_dear(76)
   expect game.obey(:buy(10)) == :bought(1700)
-  expect (game.crowns, game.store.kilograms) == (1300, 10_000)
+  expect (game.crowns, game.store.kilograms) == (3300, 10_000)
   _ = game.obey(:feed(:off))
   game.pass_until(:winter)
   expect game.obey(:buy(10)) == :bought(2600) and game.store.kilograms == 20_000

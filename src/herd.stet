@@ -185,15 +185,14 @@ pub fn Herd.gather(edit self, camp: Place, season: Season, edit rng: random.Rng)
   }
 }
 
-// Sells males before females, then the old before the young, and then the thin before the fat.
-// Returns what they fetched.
+// Sells the oldest first, and the thinnest among those of one age. Returns what they fetched.
 pub fn Herd.sell(edit self, count: Size, kind: Kind) -> Int {
   require count <= @count(kind)
   claim @book == Book { ..old @book, sold: old @book.sold + count }
   claim @count(kind) == (old self).count(kind) - count
   claim result >= 0
 
-  @animals.sort_by(each => (each.is_female, -each.age, each.condition))
+  @animals.sort_by(each => (-each.age, each.condition))
   var kept = List<Animal>(), sold = 0, takings = 0
   for index, each in @animals {
     invariant sold == min(count, @animals[..index].count(seen => seen.kind() == kind))

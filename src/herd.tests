@@ -70,13 +70,10 @@ test "driving is hard on newborn calves" {
   expect herd.animals.map(each => each.condition) == [776, 692]
 }
 
-test "male calves and old cows are sold first, and fat animals fetch more" {
-  var herd = herd_of([
-    (2, calf),
-    (2, Animal { ..calf, is_female: false }),
-    (2, cow),
-    (1, Animal { ..cow, age: 9, condition: 300 }),
-  ])
-  expect herd.sell(3, :calf) == 270 and herd.sell(1, :cow) == 75
+test "the old and the thin are sold first, and fetch less" {
+  thin = Animal { ..calf, condition: 300 }
+  var herd =
+    herd_of([(3, calf), (1, thin), (2, cow), (1, Animal { ..cow, age: 9, condition: 700 })])
+  expect herd.sell(3, :calf) == 45 + 90 + 90 and herd.sell(1, :cow) == 135
   expect herd.animals == [cow, cow, calf] and herd.book.sold == 4
 }

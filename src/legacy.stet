@@ -8,8 +8,8 @@ import ./views
 // `least` is in the unit that `measure` gives.
 pub table Goal   | title: Str                          | least: Int {
   cows           | "Cows"                              | 180
-  usual_lichen   | "Lichen on Pineheath and Lakemoor"  | 50
-  reserve_lichen | "Lichen on Ravenwood and Highridge" | 50
+  usual_lichen   | "Lichen on Pineheath and Lakemoor"  | pasture.healthy_percent
+  reserve_lichen | "Lichen on Ravenwood and Highridge" | pasture.healthy_percent
   purse          | "Purse"                             | 0
 }
 

@@ -20,8 +20,11 @@ pub type Pasture {
 
 pub fn full_mat(place: Place) -> Int { place.lichen * 1000 }
 
-// A mat at this percentage of its best needs no rest. The family inherits every pasture so.
-pub const healthy_percent = 60
+// The family inherits every mat at this percentage of its best.
+const inherited_percent = 60
+
+// A mat at this percentage needs no rest.
+pub const healthy_percent = 55
 
 // Below this percentage, a mat is too thin to fill an animal.
 pub const thin_percent = 40
@@ -30,7 +33,7 @@ pub fn Pasture.new(place: Place) -> Pasture {
   Pasture {
     place,
     snow: Snowpack(),
-    lichen: full_mat(place) * healthy_percent / 100,
+    lichen: full_mat(place) * inherited_percent / 100,
     greens: place.greens * 1000,
   }
 }

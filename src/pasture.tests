@@ -53,10 +53,10 @@ test "hooves crush lichen that has no snow on it" {
 }
 
 test "the years of rest are those that an ungrazed mat really takes" {
-  var pasture = grazed_to(each(Place.all), each(0, 20, 45, 59, 60, 100)), years = 0
+  var pasture = grazed_to(each(Place.all), each(0, 20, 45, 54, 55, 100)), years = 0
   forecast = pasture.years_of_rest()
   var week = Week { number: 0 }
-  while pasture.lichen * 100 < full_mat(pasture.place) * 60 {
+  while pasture.lichen * 100 < full_mat(pasture.place) * 55 {
     for _ in 0..calendar.weeks_in_year {
       pasture.grow(week.season())
       week = week.next()
@@ -68,7 +68,7 @@ test "the years of rest are those that an ungrazed mat really takes" {
   expect forecast == years
 }
 
-expect grazed_to(:pineheath, 45).years_of_rest() == 4
+expect grazed_to(:pineheath, 45).years_of_rest() == 3
 expect grazed_to(:pineheath, 0).years_of_rest() > 20
 
 test "insects are worst on low ground in a hot summer" {

@@ -14,9 +14,9 @@ pub table Place | title: Str | lichen: Int | greens: Int | warmth: Int | snow: I
   whitefell | "Whitefell" | 60  | 45 | -2 | 170 | 120 | 5   | 8
   sunslope  | "Sunslope"  | 400 | 40 | 1  | 70  | 100 | 50  | 3
   lakemoor  | "Lakemoor"  | 900 | 15 | -1 | 90  | 100 | 85  | 4
-  highridge | "Highridge" | 250 | 4  | -5 | 60  | 70  | 15  | 14
+  highridge | "Highridge" | 130 | 4  | -5 | 60  | 70  | 15  | 14
   cloudmire | "Cloudmire" | 60  | 90 | 0  | 120 | 100 | 100 | 4
-  ravenwood | "Ravenwood" | 300 | 8  | -2 | 75  | 15  | 70  | 9
+  ravenwood | "Ravenwood" | 190 | 8  | -2 | 75  | 15  | 70  | 9
 }
 
 pub table describe(place: Place) -> Str {

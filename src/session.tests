@@ -59,7 +59,7 @@ test "selling the last animal ends the game" {
 
 test "a debt past the limit is only called in as winter begins" {
   var state = Game(1, 10)
-  _ = type_in(edit state, "buy 64; feed off; next")
+  _ = type_in(edit state, "buy 76; feed off; next")
   expect state.crowns < -game.credit_limit and not state.is_over()
 
   var thrifty = copy state
