@@ -4,7 +4,17 @@ import ./feed { Ration }
 import ./game { Amount, Order }
 import ./places { Place }
 
-pub type Command = order(Order) | next | week | range | look(Place) | goals | help | quit
+pub type Command =
+  | order(Order)
+  | next
+  | week
+  | range
+  | look(Place)
+  | map
+  | prices
+  | goals
+  | help
+  | quit
 
 // Says what to type instead.
 pub data Unclear { advice: Text }
@@ -28,6 +38,8 @@ pub fn parse(line: Str) -> Command {
     ["range" | "r"] => :range
     ["look" | "l", name] => :look(parse_place(name))
     ["look" | "l", ..] => fail unclear("Name one pasture, as in \"look ravenwood\".")
+    ["map"] => :map
+    ["prices"] => :prices
     ["goals"] => :goals
     ["help" | "?"] => :help
     ["quit"] => :quit

@@ -19,6 +19,16 @@ pub table Place | title: Str | lichen: Int | greens: Int | warmth: Int | snow: I
   ravenwood | "Ravenwood" | 190 | 8  | -2 | 75  | 15  | 70  | 9
 }
 
+pub table terrain(place: Place) -> Str {
+  :gullcape                => "sea meadows"
+  :birchvale               => "birch woods"
+  :pineheath or :lakemoor  => "usual winter"
+  :whitefell               => "high meadows"
+  :sunslope                => "calving slope"
+  :highridge or :ravenwood => "winter reserve"
+  :cloudmire               => "lush bog"
+}
+
 pub table describe(place: Place) -> Str {
   :gullcape  => "A grassy headland. The sea wind thins the insects, but its winters are wet."
   :birchvale => "Birch woods with grass and some lichen. Good in autumn, before the deep snow."

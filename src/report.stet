@@ -21,6 +21,7 @@ pub fn season(review: Review, state: Game) -> Text {
     "{views.tonnes(tally.lichen_eaten)} of lichen, {views.tonnes(tally.feed_eaten)} of feed",
   ])
 
+  rows.push(["Living", "{views.crowns(game.living_cost)} spent"])
   if storm_week(state.seed, week) is some(number) {
     rows.push(["Weather", "a warm storm brought rain in week {number}"])
   }

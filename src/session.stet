@@ -18,6 +18,8 @@ const help = """
   week (w)            play one week
   range (r)           every pasture's reindeer, food and snow
   look (l) PASTURE    one pasture, and the layers of its snow
+  map                 how the pastures lie
+  prices              what things cost and fetch
   goals               what you have to hand over, and how you stand
   help (?), quit
   A pasture's first letter is enough to name it.
@@ -31,6 +33,8 @@ pub fn welcome(state: Game) -> Text {
     Your reindeer dig for lichen all winter, and it takes years to grow back. About one winter in
     three, rain on the snow locks the usual pastures under ice. Keep something back for those.
 
+    {views.map(state)}
+
     {legacy.standing(state)}
 
     {help}
@@ -41,9 +45,14 @@ pub fn welcome(state: Game) -> Text {
 
 fn overview(state: Game) -> Text {
   var lines: List<Text> = [views.range(state), "", views.status(state)]
-  for each in trouble.of(state) { lines.push("! {each.warning}") }
+  lines.append(warnings(state, known: []))
   if state.week.year() == 1 { lines.push("Advice: {report.advice(state.week.season())}") }
   lines.join("\n")
+}
+
+// A line for each trouble but those that are known.
+fn warnings(state: Game, known: [trouble.Trouble]) -> List<Text> {
+  trouble.of(state).filter(each => not known.has(each)).map(each => "! {each.warning}")
 }
 
 pub fn answer(edit game: Game, line: Str) -> Reply {
@@ -54,6 +63,8 @@ pub fn answer(edit game: Game, line: Str) -> Reply {
     :week => play(edit game, is_one_week: true)
     :range => overview(game)
     :look(place) => views.look(game, place)
+    :map => views.map(game)
+    :prices => views.prices()
     :goals => legacy.standing(game)
     :help => help
     :quit => return Reply { text: "You leave the herd to the wind. Farewell.", is_last: true }
@@ -73,15 +84,18 @@ fn play(edit state: Game, is_one_week: Bool) -> Text {
     }
 
     if is_one_week { return overview(state) }
-    if trouble.of(state).any(each => not known.has(each)) {
+    if not warnings(state, known).is_empty() {
       return "There's trouble, so you stop before the season's end.\n\n{overview(state)}"
     }
   }
 }
 
 fn carry_out(edit state: Game, order: Order) -> Text {
+  known = trouble.of(state)
   outcome = state.obey(order) catch refusal { return explain(refusal, state) }
-  confirm(outcome, state)
+  var lines: List<Text> = [confirm(outcome, state)]
+  if not state.is_over() { lines.append(warnings(state, known)) }
+  lines.join("\n")
 }
 
 fn confirm(outcome: Outcome, state: Game) -> Text {

@@ -76,3 +76,9 @@ test "the handover names each goal that was missed" {
     "your daughter takes over the herd.\nThere are too few cows to keep a family.\nYou lose."
   )
 }
+
+test "an order that would bankrupt the family is followed by a warning" {
+  var state = Game(1, 10)
+  expect not type_in(edit state, "buy 58").contains("the trader will take the herd")
+  expect type_in(edit state, "buy 1").contains("the trader will take the herd")
+}

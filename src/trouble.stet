@@ -9,6 +9,7 @@ pub table Trouble | warning: Str {
   feed_low        | "The herd is relying on feed, and there's less than a week of it left."
   starving        | "One animal in ten is starving."
   scattered       | "Most of the herd is away from the camp."
+  debt            | "Unless you sell, the trader will take the herd for your debts when winter begins."
 }
 
 pub fn of(state: Game) -> List<Trouble> { Trouble.all.filter(trouble => holds(trouble, state)) }
@@ -23,5 +24,10 @@ fn holds(trouble: Trouble, state: Game) -> Bool {
     :feed_low => state.store.kilograms < state.fed_last_week
     :starving => herd.starving() * 10 >= herd.size()
     :scattered => herd.count_at(state.camp) * 2 < herd.size()
+    :debt => match state.week.season() {
+      :autumn => state.crowns - 2 * game.living_cost < -game.credit_limit
+      :autumn_winter => state.crowns - game.living_cost < -game.credit_limit
+      else => false
+    }
   }
 }

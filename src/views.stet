@@ -85,6 +85,43 @@ pub fn range(game: Game) -> Text {
   unicode.format_table(rows, [:left, :right, :right, :right, :right, :right]).trim_end()
 }
 
+const cell_width = 18
+
+pub fn map(state: Game) -> Text {
+  border = "+" + "{"-".repeat(cell_width)}+".repeat(places.side)
+  var lines: List<Text> = [border]
+  for row in Place.all.chunks(places.side) {
+    lines.push(map_line(row.map(place => map_label(state, place))))
+    lines.push(map_line(row.map(place => "{places.terrain(place)}")))
+    lines.push(border)
+  }
+
+  lines.push("* is the camp. A leg of a journey crosses one line.")
+  lines.join("\n")
+}
+
+fn map_label(state: Game, place: Place) -> Text {
+  deer = state.herd.count_at(place)
+  "{place.title}{if place == state.camp { "*" } else { "" }}"
+    + if deer > 0 { " {deer}" } else { "" }
+}
+
+fn map_line(cells: [Text]) -> Text {
+  "|" + cells.map(cell => " {cell}".pad_end(cell_width) + "|").join("")
+}
+
+pub fn prices() -> Text {
+  fetches = animal.Kind.all.map(kind => "a {kind.one} {crowns(kind.price)}").join(", ")
+  """
+    Fat animals fetch about: {fetches}. Thin ones fetch less.
+    The buyer comes from autumn to spring-winter. Keep a bull for every {animal.cows_per_bull} cows until the rut,
+    in week 5 of autumn.
+    Feed is {crowns(game.feed_price(:summer))} a tonne from spring-summer to autumn, and otherwise {crowns(game.feed_price(:winter))}.
+    A gathering costs {crowns(game.gathering_cost)}, and the family lives on {crowns(game.living_cost)} a season.
+    The trader lends up to {crowns(game.credit_limit)}, and takes the herd if you owe more as winter begins.
+    """
+}
+
 pub fn look(game: Game, place: Place) -> Text {
   land = game.pasture(place)
   [
@@ -122,6 +159,15 @@ fn snow_pit(pack: Snowpack) -> Text {
 }
 
 expect [0, 950, 2000, 9999, 12_900].map(tonnes) == ["0 t", "0.9 t", "2 t", "9.9 t", "12 t"]
+
+test "the map shows the camp and the animals" {
+  expect map(Game(1, 1)).lines()[..4] == [
+    "+------------------+------------------+------------------+",
+    "| Gullcape         | Birchvale* 350   | Pineheath        |",
+    "| sea meadows      | birch woods      | usual winter     |",
+    "+------------------+------------------+------------------+",
+  ]
+}
 
 test "a snow pit shows the layers that make up the effort" {
   var pack = Snowpack()
