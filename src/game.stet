@@ -93,11 +93,19 @@ pub fn Game.pass_week(edit self) -> Review? {
     grew_slowly((old @pastures)[index], @pastures[index], (old @week).season())
   }
 
+  // A report accounts for the whole way from the last report's head count to today's.
+  claim match result {
+    some(review) => review.book.opening == old @herd.book.opening
+      and herd.balance(review.book) == @herd.animals.size
+      and @herd.book == Book { opening: @herd.animals.size }
+    none => @herd.book.opening == old @herd.book.opening
+  }
+
   week = @week
   weather = Weather.of(@seed, week)
   @fed_last_week = 0
   for index in 0..@pastures.size {
-    invariant @week == week
+    invariant @week == week and @herd.book == old @herd.book
     invariant every done in 0..index {
       grew_slowly((old @pastures)[done], @pastures[done], week.season())
     }

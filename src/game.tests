@@ -130,3 +130,9 @@ test "feed holds a herd together on a locked pasture, and keeps it alive" {
   expect fed.herd.count_at(:pineheath) > hungry.herd.count_at(:pineheath)
   expect fed.herd.condition() > hungry.herd.condition() + 100
 }
+
+test "the smallest and the largest seed and length can be played" {
+  var game = Game(each(Int.min_value(), Int.max_value()), Int.max_value())
+  game.pass_until(:summer)
+  expect not game.is_over()
+}

@@ -37,6 +37,7 @@ pub type Herd {
   pub readonly book: Book,
 }
   claim @animals.size == balance(@book)
+  claim every method except [close_book] { @book.opening == old @book.opening }
 
 pub fn Herd.new(take animals: List<Animal>) -> Herd {
   book = Book { opening: animals.size }

@@ -26,6 +26,7 @@ pub const gathering_cost = 250
 
 pub fn Game.obey(edit self, order: Order) -> Outcome {
   claim if fails { identical(self, old self) }
+  claim @herd.book.opening == old @herd.book.opening
 
   match order {
     :move(place) => @move(place)

@@ -100,6 +100,13 @@ pub fn Pasture.offer(self, wanted: Size) -> Meal {
     result.greens == 0 and result.lichen == 0
   }
 
+  // The snow here limits the meal, and on a thick enough mat nothing else does.
+  spec diggable = wanted * snow.reach(@snow.effort()) / 100
+  claim result.greens + result.lichen <= diggable
+  claim if @lichen >= wanted and @lichen * 100 >= full_mat(@place) * thin_percent {
+    result.greens + result.lichen == diggable
+  }
+
   dug = wanted * snow.reach(@snow.effort()) / 100
 
   // A herd finds at most half of the standing greens in a week.

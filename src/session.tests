@@ -1,6 +1,9 @@
 import ./snow
 import ./weather
 import ./calendar
+import ./places
+import ./animal
+import ./feed
 
 // Types each of these commands, and returns the last answer.
 fn type_in(edit state: Game, commands: Str) -> Text {
@@ -81,4 +84,51 @@ test "an order that would bankrupt the family is followed by a warning" {
   var state = Game(1, 10)
   expect not type_in(edit state, "buy 58").contains("the trader will take the herd")
   expect type_in(edit state, "buy 1").contains("the trader will take the herd")
+}
+
+type Count = Int where 1 <= it <= 400
+type Weeks = Int where 1 <= it <= 30
+
+type Step =
+  | move(places.Place)
+  | gather
+  | sell(Count, animal.Kind)
+  | buy(Int)
+  | feed(feed.Ration)
+  | look(places.Place)
+  | wait(Weeks)
+  | scribble(Text)
+
+fn Step.lines(self) -> List<Text> {
+  match self {
+    :move(place) => ["move {place.name}"]
+    :gather => ["gather"]
+    :sell(count, kind) => ["gather", "sell {count} {kind.many}"]
+    :buy(tonnes) => ["buy {tonnes}"]
+    :feed(ration) => ["feed {ration.name}"]
+    :look(place) => ["look {place.name}", "map", "range", "goals"]
+    :wait(weeks) => List.filled(weeks, "week")
+    :scribble(text) => [text]
+  }
+}
+
+test "whatever is typed, only time changes the land and only buying fills the store" (
+  seed: Int,
+  steps: List<Step>,
+) {
+  set_time_limit(120s)
+  var state = Game(seed, 2)
+  for line in steps.flat_map(step => step.lines()) {
+    before = copy state
+    reply = answer(edit state, line)
+    expect not reply.text.is_empty() and not reply.text.ends_with("\n")
+    if state.week == before.week { expect state.pastures == before.pastures }
+    if state.store.kilograms > before.store.kilograms { expect state.crowns < before.crowns }
+    if state.week.number == before.week.number + 1 {
+      expect state.store.kilograms == before.store.kilograms - state.fed_last_week
+      expect state.fed_last_week <= before.herd.appetite_at(before.camp)
+    }
+
+    if reply.is_last { return }
+  }
 }

@@ -14,3 +14,12 @@ expect_text 'Snow, from the top'
 { printf '\377\376\000\n'; head -c 10000000 /dev/zero | tr '\0' x; printf '\nweek\n'; } |
   "$PROGRAM" > out
 expect_text 'autumn, week 2 of 7'
+
+# A herder who does nothing is ruined.
+yes next | head -n 400 | "$PROGRAM" --seed 1 > out
+expect_text 'The trader takes the herd.'
+
+# A short game can be played to the handover.
+{ printf 'gather\nsell 130 calves\nmove lakemoor\n'; yes week | head -n 52; } |
+  "$PROGRAM" --seed 1 --years 1 > out
+expect_text 'your daughter takes over the herd'
