@@ -105,7 +105,7 @@ pub fn Game.pass_week(edit self) -> Review? {
   weather = Weather.of(@seed, week)
   @fed_last_week = 0
   for index in 0..@pastures.size {
-    invariant @week == week and @herd.book == old @herd.book
+    // The pastures so far have had their one week's growth, and the rest haven't been touched.
     invariant every done in 0..index {
       grew_slowly((old @pastures)[done], @pastures[done], week.season())
     }

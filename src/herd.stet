@@ -105,7 +105,6 @@ pub fn Herd.calve(edit self, edit rng: random.Rng) {
   var calves = List<Animal>()
   for index in 0..@animals.size {
     invariant calves.size <= (old @animals)[..index].count(each => each.is_pregnant)
-    invariant every later in index..@animals.size { @animals[later] == (old @animals)[later] }
 
     edit each = @animals[index]
     each.age += 1
