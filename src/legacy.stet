@@ -56,7 +56,8 @@ fn amount(goal: Goal, value: Int) -> Text {
 pub fn epilogue(state: Game, ending: game.Ending) -> Text {
   story: Text = match ending {
     :no_herd => "The last of your reindeer is gone, and there's nothing to hand on."
-    :bankrupt => "You owe {views.crowns(-state.crowns)} at midwinter. The trader takes the herd."
+    :bankrupt =>
+      "You owe {views.crowns(-state.crowns)} as winter begins. The trader takes the herd."
     :handover => {
       var lines: List<Text> = [
         "After {views.years(state.years)}, your daughter takes over the herd.",

@@ -55,23 +55,23 @@ fn warnings(state: Game, known: [trouble.Trouble]) -> List<Text> {
   trouble.of(state).filter(each => not known.has(each)).map(each => "! {each.warning}")
 }
 
-pub fn answer(edit game: Game, line: Str) -> Reply {
+pub fn answer(edit state: Game, line: Str) -> Reply {
   wish = command.parse(line) catch e { return Reply { text: e.advice } }
   text: Text = match wish {
-    :order(order) => carry_out(edit game, order)
-    :next => play(edit game, is_one_week: false)
-    :week => play(edit game, is_one_week: true)
-    :range => overview(game)
-    :look(place) => views.look(game, place)
-    :map => views.map(game)
+    :order(order) => carry_out(edit state, order)
+    :next => play(edit state, is_one_week: false)
+    :week => play(edit state, is_one_week: true)
+    :range => overview(state)
+    :look(place) => views.look(state, place)
+    :map => views.map(state)
     :prices => views.prices()
-    :goals => legacy.standing(game)
+    :goals => legacy.standing(state)
     :help => help
     :quit => return Reply { text: "You leave the herd to the wind. Farewell.", is_last: true }
   }
 
-  ending = game.ending() else return Reply { text }
-  Reply { text: "{text}\n\n{legacy.epilogue(game, ending)}", is_last: true }
+  ending = state.ending() else return Reply { text }
+  Reply { text: "{text}\n\n{legacy.epilogue(state, ending)}", is_last: true }
 }
 
 fn play(edit state: Game, is_one_week: Bool) -> Text {

@@ -39,15 +39,15 @@ fn digging(pack: Snowpack) -> Text {
 
 fn centimeters(millimeters: Int) -> Text { "{millimeters / 10}.{millimeters % 10} cm" }
 
-pub fn status(game: Game) -> Text {
-  week = game.week
+pub fn status(state: Game) -> Text {
+  week = state.week
   season = week.season()
-  herd = game.herd
+  herd = state.herd
   [
-    "Year {week.year()} of {game.years}, {season.title}, week {week.of_season()} of {season.weeks}.",
-    "Herd: {head_count(game)}, {condition(herd.condition())}. "
-      + "{herd.count_at(game.camp)} at the camp on {game.camp.title}.",
-    supplies(game),
+    "Year {week.year()} of {state.years}, {season.title}, week {week.of_season()} of {season.weeks}.",
+    "Herd: {head_count(state)}, {condition(herd.condition())}. "
+      + "{herd.count_at(state.camp)} at the camp on {state.camp.title}.",
+    supplies(state),
   ].join("\n")
 }
 
@@ -58,17 +58,17 @@ pub fn supplies(state: Game) -> Text {
     + "at {crowns(price)} a tonne. The herd eats {tonnes(need)} a week."
 }
 
-pub fn head_count(game: Game) -> Text {
-  animal.Kind.all.map(kind => game.herd.count(kind).with_noun(kind.one, kind.many)).join(", ")
+pub fn head_count(state: Game) -> Text {
+  animal.Kind.all.map(kind => state.herd.count(kind).with_noun(kind.one, kind.many)).join(", ")
 }
 
-pub fn range(game: Game) -> Text {
+pub fn range(state: Game) -> Text {
   var rows: List<List<Text>> = [["  Pasture", "Deer", "Lichen", "Mat", "Greens", "Snow", "Digging"]]
-  for land in game.pastures {
-    deer = game.herd.count_at(land.place)
+  for land in state.pastures {
+    deer = state.herd.count_at(land.place)
     pack = land.snow
     rows.push([
-      "{if land.place == game.camp { "*" } else { " " }} {land.place.title}",
+      "{if land.place == state.camp { "*" } else { " " }} {land.place.title}",
       if deer == 0 { "-" } else { "{deer}" },
       tonnes(land.lichen),
       "{land.lichen_percent()}%",
@@ -122,10 +122,10 @@ pub fn prices() -> Text {
     """
 }
 
-pub fn look(game: Game, place: Place) -> Text {
-  land = game.pasture(place)
+pub fn look(state: Game, place: Place) -> Text {
+  land = state.pasture(place)
   [
-    "{place.title}, with {game.herd.count_at(place)} of your reindeer.",
+    "{place.title}, with {state.herd.count_at(place)} of your reindeer.",
     "{places.describe(place)}",
     "It borders {place.neighbors().map(other => other.title).join(", ")}.",
     lichen(land),
