@@ -7,9 +7,34 @@
 
 ## Rules that must always hold
 1. How hard my reindeer have to dig depends only on the snow layers lying on their own pasture.
-2. Every snowfall, thaw and freeze leaves its mark in those layers, and neither a snowfall nor a
-   freeze ever makes the digging easier.
+2. Every snowfall, every thaw and the freeze that follows it leave their mark in those layers, and
+   neither a snowfall nor a freeze ever makes the digging easier.
 3. My reindeer never eat more than is there, on the ground or in the feed store.
 4. Grazed lichen comes back only by slow growth. Nothing that I do brings it back sooner.
 5. Births, sales, deaths and strays explain every change in my head count.
 6. An order that's refused costs me nothing, and nothing that I type crashes the game.
+
+## Other rules that a player would notice
+- A year has 52 weeks and starts in autumn. Orders take no time, and each week the pastures get their
+  weather, grow and are grazed before the animals drift.
+- The weather depends only on the seed. In years 1 to 3, 4 to 6 and so on, at least one winter has a
+  warm storm.
+- Snow lies as powder, and is packed by the next fall. A thaw melts from the top and leaves slush,
+  which freezes to a crust. Rain pools on the ground, and freezes to ice.
+- Digging is easy up to an effort of 400, and gives less and less until it's locked at 1,000.
+- Animals eat greens before lichen, and only greens fatten them. A mat under 40% doesn't fill them.
+- Where there's no snow, grazing animals also trample lichen.
+- A pasture needs rest when its mat is under 55%. The years given assume that nothing grazes it.
+- Only animals at the camp get feed, which never spoils. The ration starts as `topup`.
+- Only animals away from the camp stray. A gathering finds about 60% of the strays and the rest are
+  lost, as are any that are still out at calving.
+- Each leg of a migration costs condition, and so does a gathering. In spring it costs calves eight
+  times as much. The herd can be gathered once a week, even in debt.
+- The rut is in week 5 of autumn, and needs a bull for every 15 cows. Calving is in week 3 of spring,
+  when last year's calves become cows and bulls. Thin cows conceive less and lose more calves.
+- The buyer comes from autumn to spring-winter, takes the oldest and then the thinnest, and pays by
+  condition.
+- Feed can be bought until the family owes 8,000 kr. Owing more as winter begins loses the game, and
+  so does having no animals.
+- `next` only stops for a trouble that wasn't there when it was typed.
+- Blank lines are ignored, and the end of the input ends the game with no verdict.
