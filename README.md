@@ -32,9 +32,9 @@ It ends with the snow that the herd is standing on:
       Snow, from the top        Depth  Effort
       powder                   1.0 cm       1
       crust                    2.0 cm      80
-      packed snow (6 layers)  12.0 cm      60
-      ground ice               3.0 cm     900
-    Digging: LOCKED (1041). An animal can dig up 0% of what it needs.
+      packed snow (7 layers)  12.4 cm      62
+      ground ice               3.1 cm     930
+    Digging: LOCKED (1073). An animal can dig up 0% of what it needs.
 
 ## What's proved
 - A pasture's digging effort is the sum over the layers lying on it, and grazing and growth leave
@@ -56,5 +56,5 @@ It ends with the snow that the herd is standing on:
 - Reading commands, and the printed text, including that the printed head count adds up.
 - That nothing you type crashes the game. Arithmetic and indexes that aren't proved safe are checked
   at run time.
-- The balance. Over ten seeds, a simple careful herder wins more often than not, and herders who
-  overstock, sit out the ice or spend the reserves on ordinary winters always lose.
+- The balance. Over a hundred seeds, a simple careful herder wins more often than not. Over ten,
+  herders who overstock, sit out the ice or spend the reserves on ordinary winters always lose.

@@ -95,8 +95,10 @@ const seeds = 10
 
 fn Herder.games(self) -> List<Game> { List.filled_by(seeds, seed => @play(seed)) }
 
+// This herder wins about 58% of games, so ten seeds are too few to tell.
 test "a careful herder wins more games than not" {
-  expect Herder {}.games().count(is_won) > seeds / 2
+  set_time_limit(120s)
+  expect List.filled_by(100, seed => Herder {}.play(seed)).count(is_won) > 50
 }
 
 test "sitting out the ice loses the cows" {

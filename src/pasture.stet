@@ -45,6 +45,11 @@ const melt_per_degree = 9
 
 // Adds a week's weather to the snow.
 pub fn Pasture.endure(edit self, weather: Weather) {
+  // Every snowfall leaves a layer, however light it is.
+  claim if weather.temperature + @place.warmth <= 0 and weather.precipitation > 0 {
+    @snow.layers.size == (old @snow.layers).size + 1
+  }
+
   temperature = weather.temperature + @place.warmth
   if temperature > 0 {
     @snow.thaw(temperature * melt_per_degree, weather.precipitation * @place.rain / 100)
@@ -52,8 +57,9 @@ pub fn Pasture.endure(edit self, weather: Weather) {
   }
 
   @snow.freeze()
-  fallen = weather.precipitation * @place.snow / 100
-  if fallen > 0 { @snow.snowfall(fallen) }
+  if weather.precipitation > 0 {
+    @snow.snowfall(max(weather.precipitation * @place.snow / 100, 1))
+  }
 }
 
 // Lichen grows from what's left of it, so a half-grown mat gains the most. Bare ground is slowly

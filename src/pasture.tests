@@ -20,6 +20,11 @@ test "a storm locks the usual pastures, and spares the reserves" {
   expect after(each(Place.ravenwood, Place.highridge), weeks).offer(1000).lichen == 1000
 }
 
+test "the lightest snowfall leaves a layer on every pasture" {
+  pasture = after(each(Place.all), [Weather { temperature: -12, precipitation: 1 }])
+  expect pasture.snow.layers == [snow.Layer { kind: :powder, water: 1 }]
+}
+
 test "every pasture is bare by the end of summer" (seed: Int, place: Place) {
   var pasture = Pasture(place)
   for number in 0..3 * calendar.weeks_in_year {
