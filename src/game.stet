@@ -35,6 +35,7 @@ pub type Game {
   rng: random.Rng,
 }
   claim @pastures.size == Place.all.size
+  claim every index in 0..@pastures.size { Int(@pastures[index].place) == index }
 
   // Only the passing weeks touch the land.
   claim every method except [pass_week, tend_pasture] { @pastures == old @pastures }
@@ -65,7 +66,11 @@ fn inherited_animals(edit rng: random.Rng) -> List<Animal> {
   animals
 }
 
-pub fn Game.pasture(self, place: Place) -> read Pasture { @pastures[Int(place)] }
+pub fn Game.pasture(self, place: Place) -> read Pasture {
+  claim result.place == place
+
+  @pastures[Int(place)]
+}
 
 pub type Ending = no_herd | bankrupt | handover
 
@@ -86,11 +91,20 @@ spec fn grew_slowly(before: Pasture, after: Pasture, season: Season) -> Bool {
   after.place == before.place and after.lichen <= before.lichen + most
 }
 
+// The snow has had this weather once, and nothing else has touched it.
+spec fn weathered(before: Pasture, after: Pasture, weather: Weather) -> Bool {
+  after.snow.layers == pasture.after_weather(before.snow.layers, before.place, weather)
+}
+
 // Plays one week, and returns the season's review if that was its last.
 pub fn Game.pass_week(edit self) -> Review? {
   claim @week.number == old @week.number + 1
   claim every index in 0..@pastures.size {
     grew_slowly((old @pastures)[index], @pastures[index], (old @week).season())
+  }
+
+  claim every index in 0..@pastures.size {
+    weathered((old @pastures)[index], @pastures[index], Weather.of(@seed, old @week))
   }
 
   // A report accounts for the whole way from the last report's head count to today's.
@@ -105,9 +119,10 @@ pub fn Game.pass_week(edit self) -> Review? {
   weather = Weather.of(@seed, week)
   @fed_last_week = 0
   for index in 0..@pastures.size {
-    // The pastures so far have had their one week's growth, and the rest haven't been touched.
+    // The pastures so far have had their one week, and the rest haven't been touched.
     invariant every done in 0..index {
       grew_slowly((old @pastures)[done], @pastures[done], week.season())
+        and weathered((old @pastures)[done], @pastures[done], weather)
     }
 
     invariant every later in index..@pastures.size { @pastures[later] == (old @pastures)[later] }
@@ -133,6 +148,7 @@ pub fn Game.pass_week(edit self) -> Review? {
 fn Game.tend_pasture(edit self, index: Int, season: Season, weather: Weather) {
   require 0 <= index < @pastures.size
   claim grew_slowly((old @pastures)[index], @pastures[index], season)
+  claim weathered((old @pastures)[index], @pastures[index], weather)
   claim every other in 0..@pastures.size {
     other == index or @pastures[other] == (old @pastures)[other]
   }

@@ -1,7 +1,7 @@
 // One pasture's snow, lichen and green plants. Food is measured in kilograms.
 import ./calendar { Season }
 import ./places { Place }
-import ./snow { Percent, Snowpack }
+import ./snow { Layer, Percent, Snowpack }
 import ./weather { Weather }
 
 pub type Pasture {
@@ -43,10 +43,37 @@ pub fn Pasture.lichen_percent(self) -> Int { @lichen * 100 / full_mat(@place) }
 // Millimeters of snow water that melt in a week, for each degree above freezing.
 const melt_per_degree = 9
 
+pub spec fn thaws(place: Place, weather: Weather) -> Bool { weather.temperature + place.warmth > 0 }
+
+// Any week above freezing is a thaw. Any other is a freeze, and whatever falls in it is snow.
+pub spec fn after_weather(layers: [Layer], place: Place, weather: Weather) -> [Layer] {
+  if thaws(place, weather) {
+    melt = (weather.temperature + place.warmth) * melt_per_degree
+    return snow.after_thaw(layers, melt, weather.precipitation * place.rain / 100)
+  }
+
+  frozen = snow.after_freeze(layers)
+  if weather.precipitation == 0 { return frozen }
+  snow.after_snowfall(frozen, max(weather.precipitation * place.snow / 100, 1))
+}
+
 // Adds a week's weather to the snow.
 pub fn Pasture.endure(edit self, weather: Weather) {
+  claim @snow.layers == after_weather(old @snow.layers, @place, weather)
+  claim @lichen == old @lichen and @greens == old @greens
+
+  // Even the mildest thaw leaves slush on any snow that outlasts it, and a cold week leaves none.
+  claim if @snow.layers.last() is some(top) { (top.kind == :slush) == thaws(@place, weather) }
+
+  // A cold week never makes the digging easier. After a thaw, it makes it harder.
+  spec effort_before = snow.effort_of(old @snow.layers)
+  claim if not thaws(@place, weather) { snow.effort_of(@snow.layers) >= effort_before }
+  claim if not thaws(@place, weather) and (old @snow.layers).any(layer => layer.kind == :slush) {
+    snow.effort_of(@snow.layers) > effort_before
+  }
+
   // Every snowfall leaves a layer, however light it is.
-  claim if weather.temperature + @place.warmth <= 0 and weather.precipitation > 0 {
+  claim if not thaws(@place, weather) and weather.precipitation > 0 {
     @snow.layers.size == (old @snow.layers).size + 1
   }
 

@@ -22,7 +22,14 @@ test "a storm locks the usual pastures, and spares the reserves" {
 
 test "the lightest snowfall leaves a layer on every pasture" {
   pasture = after(each(Place.all), [Weather { temperature: -12, precipitation: 1 }])
-  expect pasture.snow.layers == [snow.Layer { kind: :powder, water: 1 }]
+  expect pasture.snow.layers == [Layer { kind: :powder, water: 1 }]
+}
+
+test "a mild, dry thaw melts the top of the snow, and the next frost leaves a crust" {
+  (temperature, left, crust) = each((1, 76, 9), (2, 67, 10), (3, 58, 10))
+  thaw = Weather { temperature, precipitation: 0 }
+  expect after(:pineheath, [snowfall, thaw, frost]).snow.layers
+    == [Layer { kind: :powder, water: left }, Layer { kind: :crust, water: crust }]
 }
 
 test "every pasture is bare by the end of summer" (seed: Int, place: Place) {
