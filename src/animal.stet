@@ -41,19 +41,52 @@ pub data Fare {
   feed: Percent = 0,
   effort: Int = 0,
   insects: Percent = 0,
-}
+} where greens + lichen + feed <= 100 and effort >= 0
 
 pub fn Fare.filled(self) -> Int { @greens + @lichen + @feed }
 
-// Only greens fatten a reindeer. Feed keeps it as it is, and lichen nearly does.
-pub fn Animal.live_on(edit self, fare: Fare, edit rng: random.Rng) {
+// The most that chance adds to an animal's condition in a week, or takes from it.
+const luck = 12
+
+// What a week on this fare does to its condition, apart from luck.
+pub fn Animal.change_on(self, fare: Fare) -> Int {
+  // Only greens fatten a reindeer. Feed keeps it as it is, and lichen nearly does.
+  claim if fare.greens == 0 { result <= 0 }
+  claim if fare.feed == 100 and fare.insects == 0 { result == 0 }
+
+  // No luck makes up for going without a fifth of its food in the snow.
+  claim if fare.greens == 0 and fare.lichen + fare.feed <= 80 { result + luck < 0 }
+
   gain = fare.greens * (1000 - @condition) / 1000
   hunger = (100 - fare.filled()) * (if @kind() == :calf { 80 } else { 65 }) / 100
 
   // An animal doesn't dig for the part that it's fed, and gives up on snow that's locked.
   digging = min(fare.effort, snow.locked_effort) * (100 - fare.feed) / 8000
   loss = hunger + digging + fare.lichen / 20 + fare.insects / 2
-  @change_condition(gain - loss + rng.between(-12, 12))
+  gain - loss
+}
+
+// Digging never does an animal good. With no feed, each 80 of effort costs it a point of condition,
+// until the snow is locked.
+pub proof fn digging_costs_condition(each: Animal, easier: Fare, harder: Fare) {
+  require harder == Fare { ..easier, effort: harder.effort }, easier.effort <= harder.effort
+  claim each.change_on(harder) <= each.change_on(easier)
+  claim if easier.effort == 0 and easier.feed == 0 {
+    each.change_on(easier) - each.change_on(harder) == min(harder.effort, snow.locked_effort) / 80
+  }
+}
+
+// Only its condition has changed, and by what this fare gives, give or take its luck.
+pub spec fn lived_on(before: Animal, after: Animal, fare: Fare) -> Bool {
+  expected = before.condition + before.change_on(fare)
+  after == Animal { ..before, condition: after.condition }
+    and min(expected - luck, 1000) <= after.condition <= max(expected + luck, 0)
+}
+
+pub fn Animal.live_on(edit self, fare: Fare, edit rng: random.Rng) {
+  claim lived_on(old self, self, fare)
+
+  @change_condition(@change_on(fare) + rng.between(-luck, luck))
 }
 
 // One bull serves this many cows.

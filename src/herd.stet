@@ -61,6 +61,9 @@ pub fn Herd.condition(self) -> Int {
 pub fn Herd.appetite(self) -> Size { @animals.sum(each => each.kind().appetite) }
 
 pub fn Herd.appetite_at(self, place: Place) -> Size {
+  claim result == @animals.filter(each => each.at == place).sum(each => each.kind().appetite)
+  claim every each in @animals { each.at != place or result > 0 }
+
   @animals.sum(each => if each.at == place { each.kind().appetite } else { 0 })
 }
 
@@ -72,8 +75,20 @@ pub fn Herd.close_book(edit self) -> Book {
   replace(edit @book, Book { opening: @animals.size })
 }
 
+// The animals on this pasture have lived a week on this fare, and the others are as they were.
+pub spec fn lived_on(before: [Animal], after: [Animal], place: Place, fare: Fare) -> Bool {
+  after.size == before.size and every index in 0..before.size {
+    if before[index].at == place {
+      animal.lived_on(before[index], after[index], fare)
+    } else {
+      after[index] == before[index]
+    }
+  }
+}
+
 pub fn Herd.live_on(edit self, place: Place, fare: Fare, edit rng: random.Rng) {
   claim @book == old @book
+  claim lived_on(old @animals, @animals, place, fare)
 
   for edit each in @animals {
     if each.at == place { each.live_on(fare, edit rng) }
