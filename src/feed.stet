@@ -29,6 +29,12 @@ pub fn Store.dine(edit self, edit land: Pasture, wanted: Size, is_camp: Bool) ->
   claim 0 <= result.grazed.greens == old land.greens - land.greens
   claim result.grazed.greens + result.grazed.lichen + result.feed <= wanted
 
+  // They graze what the pasture offers, and only a full ration keeps them from it.
+  claim result.grazed
+    == (old land).offer(if @ration == :full { wanted - result.feed } else { wanted })
+  claim @ration == old @ration
+  claim if not is_camp or @ration == :off { result.feed == 0 }
+
   // Nobody goes hungry at the camp while there's feed to give.
   claim if is_camp and @ration != :off and @kilograms > 0 {
     result.grazed.greens + result.grazed.lichen + result.feed == wanted

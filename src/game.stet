@@ -7,7 +7,7 @@ import ./calendar { Season, Week }
 import ./drift
 import ./feed { Dinner, Ration }
 import ./herd { Book, Herd }
-import ./pasture { Pasture }
+import ./pasture { Meal, Pasture }
 import ./places { Place }
 import ./weather { Weather }
 import ./snow
@@ -86,9 +86,12 @@ pub fn Game.ending(self) -> Ending? {
 pub fn Game.is_over(self) -> Bool { @ending() is not none }
 
 // A week adds at most 0.2% of a full mat, and nothing outside the growing seasons.
+spec fn most_growth(place: Place, season: Season) -> Int {
+  if calendar.grows_lichen(season) { place.lichen * 2 } else { 0 }
+}
+
 spec fn grew_slowly(before: Pasture, after: Pasture, season: Season) -> Bool {
-  most = if calendar.grows_lichen(season) { before.place.lichen * 2 } else { 0 }
-  after.place == before.place and after.lichen <= before.lichen + most
+  after.place == before.place and after.lichen <= before.lichen + most_growth(before.place, season)
 }
 
 // The snow has had this weather once, and nothing else has touched it.
@@ -106,6 +109,8 @@ pub fn Game.pass_week(edit self) -> Review? {
   claim every index in 0..@pastures.size {
     weathered((old @pastures)[index], @pastures[index], Weather.of(@seed, old @week))
   }
+
+  claim @store.kilograms == old @store.kilograms - @fed_last_week
 
   // A report accounts for the whole way from the last report's head count to today's.
   claim match result {
@@ -126,8 +131,12 @@ pub fn Game.pass_week(edit self) -> Review? {
     }
 
     invariant every later in index..@pastures.size { @pastures[later] == (old @pastures)[later] }
+    invariant @store.kilograms == old @store.kilograms - @fed_last_week
 
-    @tend_pasture(index, week.season(), weather)
+    dinner = @tend_pasture(index, week.season(), weather)
+    @tally.lichen_eaten += dinner.grazed.lichen
+    @tally.feed_eaten += dinner.feed
+    @fed_last_week += dinner.feed
   }
 
   appeals = @pastures.map(land => @appeal(land, weather))
@@ -144,8 +153,9 @@ pub fn Game.pass_week(edit self) -> Review? {
   Review { week, book: @herd.close_book(), tally }
 }
 
-// A week on one pasture: the weather falls on it, it grows, and the animals there eat.
-fn Game.tend_pasture(edit self, index: Int, season: Season, weather: Weather) {
+// A week on one pasture: the weather falls on it, it grows, and the animals there eat. Returns what
+// they ate.
+fn Game.tend_pasture(edit self, index: Int, season: Season, weather: Weather) -> Dinner {
   require 0 <= index < @pastures.size
   claim grew_slowly((old @pastures)[index], @pastures[index], season)
   claim weathered((old @pastures)[index], @pastures[index], weather)
@@ -153,18 +163,46 @@ fn Game.tend_pasture(edit self, index: Int, season: Season, weather: Weather) {
     other == index or @pastures[other] == (old @pastures)[other]
   }
 
+  // All that they ate is gone from this pasture or from the store, and only the camp gets feed.
+  spec before = (old @pastures)[index]
+  claim 0
+    <= result.grazed.greens
+    == pasture.greens_after_growth(before, season) - @pastures[index].greens
+  claim 0
+    <= result.grazed.lichen
+    <= before.lichen + most_growth(before.place, season) - @pastures[index].lichen
+  claim result.feed == old @store.kilograms - @store.kilograms
+  claim before.place == @camp or result.feed == 0
+
+  // This pasture's snow, with the week's weather on it, limits what they dig up.
+  spec appetite = (old @herd).appetite_at(before.place)
+  claim result.grazed.greens + result.grazed.lichen
+    <= appetite * snow.reach(@pastures[index].snow.effort()) / 100
+
+  // The animals here live on that dinner, under that snow, and the others aren't touched.
+  claim if appetite == 0 {
+    @herd.animals == old @herd.animals
+  } else {
+    herd.lived_on(
+      old @herd.animals,
+      @herd.animals,
+      before.place,
+      fare(@pastures[index], result, appetite, before.insects(season, weather)),
+    )
+  }
+
   edit land = @pastures[index]
   place = land.place
   wanted = @herd.appetite_at(place)
   land.endure(weather)
   land.grow(season)
-  if wanted == 0 { return }
+  if wanted == 0 {
+    return Dinner { grazed: Meal { greens: 0, lichen: 0 }, feed: 0 }
+  }
 
   dinner = @store.dine(edit land, wanted, place == @camp)
   @herd.live_on(place, fare(land, dinner, wanted, land.insects(season, weather)), edit @rng)
-  @tally.lichen_eaten += dinner.grazed.lichen
-  @tally.feed_eaten += dinner.feed
-  @fed_last_week += dinner.feed
+  dinner
 }
 
 // The animals judge a pasture by what it would give those on it, and a small band of newcomers.
@@ -184,6 +222,12 @@ fn Game.appeal(self, land: Pasture, weather: Weather) -> Int {
 }
 
 fn fare(land: Pasture, dinner: Dinner, wanted: Int, insects: snow.Percent) -> Fare {
+  claim result.effort == snow.effort_of(land.snow.layers)
+  claim is_share(result.greens, dinner.grazed.greens, wanted)
+  claim is_share(result.lichen, dinner.grazed.lichen, wanted)
+  claim is_share(result.feed, dinner.feed, wanted)
+  claim result.insects == insects
+
   Fare {
     greens: share(dinner.grazed.greens, wanted),
     lichen: share(dinner.grazed.lichen, wanted),
@@ -193,12 +237,15 @@ fn fare(land: Pasture, dinner: Dinner, wanted: Int, insects: snow.Percent) -> Fa
   }
 }
 
+// Nobody is nourished by food that wasn't found, and less than 1% of an appetite goes to waste.
+spec fn is_share(percent: Int, found: Int, wanted: Int) -> Bool {
+  percent * wanted <= found * 100 < (percent + 1) * wanted
+}
+
 // The share of its appetite that each animal gets, when a herd that wants `wanted` finds `found`.
 fn share(found: Int, wanted: Int) -> snow.Percent {
   require 0 <= found <= wanted, wanted > 0
-
-  // Nobody is nourished by food that wasn't found.
-  claim result * wanted <= found * 100
+  claim is_share(result, found, wanted)
 
   found * 100 / wanted
 }

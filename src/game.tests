@@ -131,6 +131,49 @@ test "feed holds a herd together on a locked pasture, and keeps it alive" {
   expect fed.herd.condition() > hungry.herd.condition() + 100
 }
 
+// A game in its first winter, with the herd on Pineheath under ice and this much feed in the store.
+fn locked_in(kilograms: Size) -> Game {
+  var game = Game(2, 3), store = feed.Store()
+  while game.pasture(:pineheath).snow.effort() < snow.locked_effort { _ = game.pass_week() }
+  store.add(kilograms)
+  Game { ..game.settled_on(:pineheath), store }
+}
+
+test "the last kilogram of feed doesn't nourish a herd" {
+  var unfed = locked_in(0), fed = locked_in(1)
+  _ = unfed.pass_week()
+  _ = fed.pass_week()
+  expect fed.fed_last_week == 1 and fed.herd.animals == unfed.herd.animals
+}
+
+fn without_greens(take land: Pasture) -> Pasture {
+  while land.greens > 0 { land.grow(:winter) }
+  land
+}
+
+test "a herd that's spread over the range pays for the digging on each animal's own pasture" {
+  // Each animal has its own age, to be known by once it has drifted.
+  animals = List.filled_by(900, age => Animal {
+    is_female: false,
+    age: age + 1,
+    condition: 600,
+    at: Place.all[age % 9],
+  })
+
+  // On a thick mat with no greens, what they find and what it costs follow from the effort.
+  var game = locked_in(0)
+  game.pastures = game.pastures.map(land => without_greens(land))
+  game.herd = Herd(animals)
+  _ = game.pass_week()
+  for land in game.pastures {
+    effort = min(land.snow.effort(), 1000)
+    found = snow.reach(effort)
+    expected = 600 - (100 - found) * 65 / 100 - found / 20 - effort / 80
+    here = game.herd.animals.filter(each => animals[each.age - 1].at == land.place)
+    expect here.size > 90 and here.all(each => (each.condition - expected).abs() <= 12)
+  }
+}
+
 test "the smallest and the largest seed and length can be played" {
   var game = Game(each(Int.min_value(), Int.max_value()), Int.max_value())
   game.pass_until(:summer)

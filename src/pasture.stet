@@ -99,15 +99,20 @@ fn weekly_growth(lichen: Int, full: Int) -> Int {
   (lichen + full / 25) * (full - lichen) / (full * 140)
 }
 
+// Greens close a third of the gap to the season's level, whether they're sprouting or withering.
+pub spec fn greens_after_growth(land: Pasture, season: Season) -> Int {
+  (2 * land.greens + land.place.greens * 10 * season.greenery) / 3
+}
+
 // A week's growth. Green plants come and go with the season, but lichen gains at most 0.2% of a
 // full mat, and nothing in the cold half of the year.
 pub fn Pasture.grow(edit self, season: Season) {
   claim 0 <= (@lichen - old @lichen) * 500 <= full_mat(@place)
   claim if not calendar.grows_lichen(season) { @lichen == old @lichen }
+  claim @greens == greens_after_growth(old self, season)
 
   if calendar.grows_lichen(season) { @lichen += weekly_growth(@lichen, full_mat(@place)) }
 
-  // Greens close a third of the gap to the season's level, whether they're sprouting or withering.
   in_season = @place.greens * 1000 * season.greenery / 100
   @greens = (2 * @greens + in_season) / 3
 }
