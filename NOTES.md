@@ -36,6 +36,6 @@
 - The buyer comes from autumn to spring-winter, takes the oldest and then the thinnest, and pays by
   condition.
 - Feed can be bought until the family owes 8,000 kr. Owing more as winter begins loses the game, and
-  so does having no animals.
+  so does having no animals. The debt is judged once, before that week's orders.
 - `next` only stops for a trouble that wasn't there when it was typed.
 - Blank lines are ignored, and the end of the input ends the game with no verdict.

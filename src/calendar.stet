@@ -37,6 +37,8 @@ pub fn Week.ends_season(self) -> Bool { @of_season() == @season().weeks }
 
 pub fn Week.is_rut(self) -> Bool { @position() == (:autumn, 5) }
 
+pub fn Week.begins_winter(self) -> Bool { @position() == (:winter, 1) }
+
 pub fn Week.is_calving(self) -> Bool { @position() == (:spring, 3) }
 
 pub fn Week.next(self) -> Week { Week { number: @number + 1 } }

@@ -31,6 +31,7 @@ pub type Game {
   pub readonly fed_last_week: Size = 0,  // kilograms
   pub readonly crowns: Int = 5000,       // negative when the family is in debt
   is_gathered: Bool = false,             // until the week ends
+  is_bankrupt: Bool = false,
   tally: Tally,
   rng: random.Rng,
 }
@@ -74,11 +75,9 @@ pub fn Game.pasture(self, place: Place) -> read Pasture {
 
 pub type Ending = no_herd | bankrupt | handover
 
-// The trader calls in a debt once a year, as winter begins, when the autumn's sales are done.
 pub fn Game.ending(self) -> Ending? {
-  is_reckoning = @week.season() == :winter and @week.of_season() == 1
   if @herd.size() == 0 { return :no_herd }
-  if is_reckoning and @crowns < -credit_limit { return :bankrupt }
+  if @is_bankrupt { return :bankrupt }
   if @week.year() > @years { return :handover }
   none
 }
@@ -111,6 +110,11 @@ pub fn Game.pass_week(edit self) -> Review? {
   }
 
   claim @store.kilograms == old @store.kilograms - @fed_last_week
+
+  // Only a debt past the limit loses the herd to the trader, and only as winter begins.
+  claim if @is_bankrupt and not old @is_bankrupt {
+    @week.begins_winter() and @crowns < -credit_limit
+  }
 
   // A report accounts for the whole way from the last report's head count to today's.
   claim match result {
@@ -149,6 +153,9 @@ pub fn Game.pass_week(edit self) -> Review? {
   if not week.ends_season() and @herd.size() > 0 { return none }
 
   @crowns -= living_cost
+
+  // The trader calls in a debt once a year, as winter begins, when the autumn's sales are done.
+  if @week.begins_winter() and @crowns < -credit_limit { @is_bankrupt = true }
   tally = replace(edit @tally, Tally { opening_condition: @herd.condition() })
   Review { week, book: @herd.close_book(), tally }
 }

@@ -28,6 +28,9 @@ pub fn Game.obey(edit self, order: Order) -> Outcome {
   claim if fails { identical(self, old self) }
   claim @herd.book.opening == old @herd.book.opening
 
+  // No order ends the game, unless it sells the last animal.
+  claim @ending() == (old self).ending() or @herd.size() == 0 or (old @herd).size() == 0
+
   match order {
     :move(place) => @move(place)
     :gather => @gather()

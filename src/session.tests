@@ -71,6 +71,14 @@ test "a debt past the limit is only called in as winter begins" {
   expect thrifty.week.season() == :winter and not thrifty.is_over()
 }
 
+test "a gathering on credit in winter's first week doesn't lose the herd" {
+  var state = Game(1, 10)
+  _ = type_in(edit state, "gather; sell 100 calves; move pineheath; next; next")
+  expect state.week.season() == :winter and state.week.of_season() == 1
+  _ = type_in(edit state, "buy {(state.crowns + game.credit_limit) / 260}; gather")
+  expect state.crowns < -game.credit_limit and not state.is_over()
+}
+
 test "the handover names each goal that was missed" {
   var state = Game(1, 1)
   var shown = type_in(edit state, "gather; sell 100 cows; move pineheath")
