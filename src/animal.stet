@@ -121,11 +121,12 @@ pub type Fate = starves | is_killed | dies_old | strays
 // Below this condition, an animal may starve.
 pub const starving = 250
 
-const old_age = 12
+pub const old_age = 12
 
 // How the herd loses this animal this week, if it does. The risks are out of 10,000.
 pub fn Animal.fate(self, season: Season, camp: Place, edit rng: random.Rng) -> Fate? {
   claim if @condition >= starving { result != Fate.starves }
+  claim if @age < old_age { result != Fate.dies_old }
   claim if @at == camp { result != Fate.strays }
 
   if rng.below(10_000) < (starving - @condition) * 12 { return :starves }

@@ -98,6 +98,12 @@ spec fn weathered(before: Pasture, after: Pasture, weather: Weather) -> Bool {
   after.snow.layers == pasture.after_weather(before.snow.layers, before.place, weather)
 }
 
+spec fn is_weeks_entry(before: Book, after: Book, week: Week) -> Bool {
+  after.sold == before.sold
+    and after.returned == before.returned
+    and (week.is_calving() or after.born == before.born)
+}
+
 // Plays one week, and returns the season's review if that was its last.
 pub fn Game.pass_week(edit self) -> Review? {
   claim @week.number == old @week.number + 1
@@ -123,6 +129,11 @@ pub fn Game.pass_week(edit self) -> Review? {
       and @herd.book == Book { opening: @herd.animals.size }
     none => @herd.book.opening == old @herd.book.opening
   }
+
+  // Every season has its report. Passing time sells nothing and finds no strays, and calves are
+  // only born at the calving.
+  claim (result is not none) == ((old @week).ends_season() or @herd.size() == 0)
+  claim is_weeks_entry(old @herd.book, result?.book else @herd.book, old @week)
 
   week = @week
   weather = Weather.of(@seed, week)

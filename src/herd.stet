@@ -98,6 +98,9 @@ pub fn Herd.live_on(edit self, place: Place, fare: Fare, edit rng: random.Rng) {
 // `appeals` is in the order of Place.all.
 pub fn Herd.wander(edit self, appeals: [Int], edit rng: random.Rng) {
   claim @book == old @book
+  claim @animals.size == (old @animals).size and every index in 0..@animals.size {
+    @animals[index] == Animal { ..(old @animals)[index], at: @animals[index].at }
+  }
 
   for edit each in @animals { each.at = drift.wander(each.at, appeals, edit rng) }
 }
@@ -136,6 +139,16 @@ pub fn Herd.suffer_losses(edit self, season: Season, camp: Place, edit rng: rand
   claim @book.opening == old @book.opening and @book.sold == old @book.sold
   claim @book.born == old @book.born and @book.returned == old @book.returned
   claim @strays.size - (old @strays).size == @book.strayed - old @book.strayed
+
+  // Each loss is booked under a cause that some animal could have met.
+  claim 0
+    <= @book.starved - old @book.starved
+    <= (old @animals).count(each => each.condition < animal.starving)
+  claim 0
+    <= @book.died_old - old @book.died_old
+    <= (old @animals).count(each => each.age >= animal.old_age)
+  claim 0 <= @book.strayed - old @book.strayed <= (old @animals).count(each => each.at != camp)
+  claim @book.killed >= old @book.killed
 
   var kept = List<Animal>()
   for index, each in @animals {

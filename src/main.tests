@@ -33,6 +33,16 @@ test "a line that isn't understood doesn't end the game" with scenarios {
   })
 }
 
+test "blank, mistyped and refused lines don't change how the game goes on" with scenarios {
+  with_tool(() => {
+    orders = ["buy 40", "feed full", "week", "move lakemoor", "next", "feed off", "next"]
+    noise = "\n \t\nfeed of\nbuy 999\nsell 1 cow\n"
+    plain = transcript("--seed 3", orders.join("\n"))
+    noisy = transcript("--seed 3", orders.join(noise))
+    expect noisy.cut_text("Report for the autumn-winter").1 is some(end) and plain.ends_with(end)
+  })
+}
+
 test "a wrong option is refused" with scenarios {
   with_tool(() => {
     expect run_command(each("--years 0", "--seed north", "extra")).exit_code == 2

@@ -24,9 +24,42 @@ pub type Outcome =
 // The helpers' wages. They'll work on credit, so that a family in debt can still gather and sell.
 pub const gathering_cost = 250
 
+pub spec fn Game.allows(self, order: Order) -> Bool {
+  match order {
+    :move(place) => place != @camp
+    :gather => not @is_gathered
+    :sell(count, kind) => has_buyer(@week.season()) and @is_gathered and count <= @herd.count(kind)
+    :buy(tonnes) => @crowns - tonnes * feed_price(@week.season()) >= -credit_limit
+    :feed(_) => true
+  }
+}
+
 pub fn Game.obey(edit self, order: Order) -> Outcome {
+  claim succeeds == (old self).allows(order)
   claim if fails { identical(self, old self) }
   claim @herd.book.opening == old @herd.book.opening
+
+  // Orders take no time, and only what's bought and paid for adds to the store.
+  claim @week == old @week
+  claim if succeeds and order is :buy(tonnes) {
+    @store.kilograms == old @store.kilograms + tonnes * 1000
+      and @crowns == old @crowns - tonnes * feed_price(@week.season())
+  } else {
+    @store.kilograms == old @store.kilograms
+  }
+
+  // A sale is booked for just the animals that were ordered, and a gathering for the strays found.
+  claim if succeeds {
+    match order {
+      :sell(count, kind) => @herd.book
+          == Book { ..old @herd.book, sold: old @herd.book.sold + count }
+        and @herd.count(kind) == (old @herd).count(kind) - count
+      :gather => result is :gathered(found)
+        and 0 <= found <= (old @herd.strays).size
+        and @herd.book == Book { ..old @herd.book, returned: old @herd.book.returned + found }
+      else => @herd.book == old @herd.book
+    }
+  }
 
   // No order ends the game, unless it sells the last animal.
   claim @ending() == (old self).ending() or @herd.size() == 0 or (old @herd).size() == 0

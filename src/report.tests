@@ -49,4 +49,20 @@ test "the spring's report counts the calves" {
   expect row(report, "Calves") == "{born} born, {state.herd.count(:calf)} in the herd"
 }
 
+test "each figure of the head count is printed under its own name" {
+  book = Book {
+    opening: 300,
+    born: 90,
+    sold: 40,
+    starved: 1,
+    killed: 2,
+    died_old: 4,
+    strayed: 9,
+    returned: 5,
+  }
+
+  expect head_count(book, 339) == "300 + 90 born - 40 sold - 7 died - 9 strayed + 5 found = 339"
+  expect deaths(book) == "1 starved, 2 to predators, 4 of old age"
+}
+
 expect deaths(Book { opening: 9, starved: 3, died_old: 1 }) == "3 starved, 1 of old age"

@@ -2,6 +2,7 @@
 import ./command { Command }
 import ./game { Game, Order, Outcome, Refusal }
 import ./legacy
+import ./places { Place }
 import ./report
 import ./trouble
 import ./views
@@ -55,7 +56,23 @@ fn warnings(state: Game, known: [trouble.Trouble]) -> List<Text> {
   trouble.of(state).filter(each => not known.has(each)).map(each => "! {each.warning}")
 }
 
+spec fn passes_time(wish: Command) -> Bool { wish is :next | :week }
+
+spec fn is_obeyed(wish: Command, state: Game) -> Bool {
+  wish is :order(order) and state.allows(order)
+}
+
 pub fn answer(edit state: Game, line: Str) -> Reply {
+  // A line that isn't understood changes nothing, and nor does a look or an order that's refused.
+  claim if command.parse(line) returns wish {
+    identical(state, old state) or passes_time(wish) or is_obeyed(wish, old state)
+  } else {
+    identical(state, old state) and not result.is_last
+  }
+
+  // Whatever is typed, lichen comes back no faster than the weeks pass.
+  claim regrew_slowly(old state, state)
+
   wish = command.parse(line) catch e { return Reply { text: e.advice } }
   text: Text = match wish {
     :order(order) => carry_out(edit state, order)
@@ -74,10 +91,22 @@ pub fn answer(edit state: Game, line: Str) -> Reply {
   Reply { text: "{text}\n\n{legacy.epilogue(state, ending)}", is_last: true }
 }
 
+// No mat has gained more than 0.2% of its best for each week that has passed.
+spec fn regrew_slowly(before: Game, after: Game) -> Bool {
+  weeks = after.week.number - before.week.number
+  weeks >= 0 and every place: Place {
+    after.pasture(place).lichen <= before.pasture(place).lichen + weeks * place.lichen * 2
+  }
+}
+
 fn play(edit state: Game, is_one_week: Bool) -> Text {
+  claim regrew_slowly(old state, state)
+
   // A trouble that the player has been shown doesn't stop the same command again.
   known = trouble.of(state)
   loop {
+    invariant regrew_slowly(old state, state)
+
     if state.pass_week() is some(review) {
       shown = report.season(review, state)
       return if state.is_over() { shown } else { "{shown}\n\n{overview(state)}" }

@@ -1,7 +1,6 @@
 import ./snow
 import ./weather
 import ./calendar
-import ./places
 import ./animal
 import ./feed
 
@@ -94,17 +93,33 @@ test "an order that would bankrupt the family is followed by a warning" {
   expect type_in(edit state, "buy 1").contains("the trader will take the herd")
 }
 
+const idle_lines = [
+  "dance", "feed", "feed ful", "move nowhere", "sell 0 cows", "buy -1", "week 2",  // not understood
+  "move birchvale", "sell 1 cow", "buy 999",                                       // refused
+  "range", "look pineheath", "map", "prices", "goals", "help",
+]
+
+test "a mistyped line, a refused order and a look leave the game as it was" {
+  var state = Game(1, 10)
+  _ = type_in(edit state, "buy 9; feed {each(feed.Ration.all).name}; week")
+  var untouched = copy state
+  for line in idle_lines { expect not answer(edit state, line).is_last }
+  expect state.store == untouched.store and state.herd == untouched.herd
+  expect type_in(edit state, "next") == type_in(edit untouched, "next")
+}
+
 type Count = Int where 1 <= it <= 400
 type Weeks = Int where 1 <= it <= 30
 
 type Step =
-  | move(places.Place)
+  | move(Place)
   | gather
   | sell(Count, animal.Kind)
   | buy(Int)
   | feed(feed.Ration)
-  | look(places.Place)
+  | look(Place)
   | wait(Weeks)
+  | next
   | scribble(Text)
 
 fn Step.lines(self) -> List<Text> {
@@ -116,16 +131,23 @@ fn Step.lines(self) -> List<Text> {
     :feed(ration) => ["feed {ration.name}"]
     :look(place) => ["look {place.name}", "map", "range", "goals"]
     :wait(weeks) => List.filled(weeks, "week")
+    :next => ["next"]
     :scribble(text) => [text]
   }
 }
 
-test "whatever is typed, only time changes the land and only buying fills the store" (
+// The numbers in a report's head count, if this text has one.
+fn printed_count(text: Str) -> List<Int>? {
+  line = try text.lines().first_where(each => each.starts_with("Head count"))
+  line.words().filter_map(word => word.to_int())
+}
+
+test "whatever is typed, only time changes the land, only buying fills the store, and reports add up" (
   seed: Int,
   steps: List<Step>,
 ) {
   set_time_limit(120s)
-  var state = Game(seed, 2)
+  var state = Game(seed, 2), reported = 350
   for line in steps.flat_map(step => step.lines()) {
     before = copy state
     reply = answer(edit state, line)
@@ -137,6 +159,15 @@ test "whatever is typed, only time changes the land and only buying fills the st
       expect state.fed_last_week <= before.herd.appetite_at(before.camp)
     }
 
+    // The printed reports follow on from each other, and the last one leads to today's book.
+    if printed_count(reply.text) is some(figures) {
+      [opening, born, sold, died, strayed, found, closing] = figures else panic("seven numbers")
+      expect opening == reported and closing == state.herd.size()
+      expect opening + born - sold - died - strayed + found == closing
+      reported = closing
+    }
+
+    expect state.herd.book.opening == reported
     if reply.is_last { return }
   }
 }
