@@ -54,6 +54,7 @@ fn Week.position(self) -> (Season, Int) {
 }
 
 expect Season.all.sum(season => season.weeks) == weeks_in_year
+expect Season.all.filter(grows_lichen) == [:autumn, :spring_summer, :summer, :autumn_summer]
 expect Season.all.filter(grows_lichen).sum(season => season.weeks) == growing_weeks
 
 test "the seasons follow each other, and then a new year begins" {

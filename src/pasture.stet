@@ -95,6 +95,7 @@ fn weekly_growth(lichen: Int, full: Int) -> Int {
   require 0 <= lichen <= full, 0 < full <= 1_000_000
   claim 0 <= result <= full - lichen
   claim result * 500 <= full
+  claim if full >= 40_000 and lichen * 10 <= full * 9 { result > 0 }
 
   (lichen + full / 25) * (full - lichen) / (full * 140)
 }
@@ -111,6 +112,11 @@ pub fn Pasture.grow(edit self, season: Season) {
   claim if not calendar.grows_lichen(season) { @lichen == old @lichen }
   claim @greens == greens_after_growth(old self, season)
 
+  // A grazed mat does come back, even from nothing, until it's nine tenths full.
+  claim if calendar.grows_lichen(season) and old @lichen * 10 <= full_mat(@place) * 9 {
+    @lichen > old @lichen
+  }
+
   if calendar.grows_lichen(season) { @lichen += weekly_growth(@lichen, full_mat(@place)) }
 
   in_season = @place.greens * 1000 * season.greenery / 100
@@ -119,9 +125,20 @@ pub fn Pasture.grow(edit self, season: Season) {
 
 // The whole years without grazing after which the mat will be healthy.
 pub fn Pasture.years_of_rest(self) -> Int {
+  claim terminates
+  claim (result > 0) == (@lichen * 100 < full_mat(@place) * healthy_percent)
+
   var rested = copy self, years = 0
   while rested.lichen_percent() < healthy_percent {
-    for _ in 0..calendar.growing_weeks { rested.grow(:summer) }
+    decreases full_mat(@place) - rested.lichen
+
+    spec at_first = rested.lichen
+    for week in 0..calendar.growing_weeks {
+      invariant rested.lichen > at_first or (week == 0 and rested.lichen == at_first)
+
+      rested.grow(:summer)
+    }
+
     years += 1
   }
 

@@ -10,7 +10,7 @@ fn after(place: Place, weeks: [Weather]) -> Pasture {
   pasture
 }
 
-fn grazed_to(place: Place, percent: Int) -> Pasture {
+fn grazed_to(place: Place, percent: Percent) -> Pasture {
   Pasture { ..after(place, []), lichen: full_mat(place) * percent / 100 }
 }
 
