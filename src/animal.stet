@@ -31,6 +31,8 @@ pub fn Animal.price(self) -> Int { @kind().price * (200 + @condition) / 1000 }
 
 // Condition levels off at both ends of its scale.
 pub fn Animal.change_condition(edit self, change: Int) {
+  require -1000 <= change <= 1000
+
   @condition = (@condition + change).clamp(0, 1000)
 }
 

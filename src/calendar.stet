@@ -1,4 +1,5 @@
 // The herding year: 52 weeks in eight seasons, from autumn to autumn.
+import ./totals
 
 // `warmth` is the usual temperature in degrees Celsius. `greenery` and `insects` are percentages of
 // their summer peaks.
@@ -41,9 +42,11 @@ pub fn Week.begins_winter(self) -> Bool { @position() == (:winter, 1) }
 
 pub fn Week.is_calving(self) -> Bool { @position() == (:spring, 3) }
 
-pub fn Week.next(self) -> Week { Week { number: @number + 1 } }
+pub fn Week.next(self) -> Week { Week { number: totals.add(@number, 1) } }
 
 fn Week.position(self) -> (Season, Int) {
+  claim never panics
+
   var left: Int = @number % weeks_in_year
   for season in Season.all {
     if left < season.weeks { return (season, left + 1) }

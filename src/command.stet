@@ -22,6 +22,8 @@ pub data Unclear { advice: Text }
 fn unclear(advice: Str) -> Unclear { Unclear { advice } }
 
 pub fn parse(line: Str) -> Command {
+  claim never panics
+
   lower = line.lower_ascii()
   match lower.words().list() {
     ["move" | "m", name] => :order(:move(parse_place(name)))

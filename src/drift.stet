@@ -3,8 +3,10 @@ import random
 import ./animal { Fare }
 import ./places { Place }
 
+pub type Appeal = Int where -100 <= it <= 130
+
 // How much the animals like a pasture that offers this fare and holds this much lichen.
-pub fn appeal(fare: Fare, lichen: Int, is_camp: Bool) -> Int {
+pub fn appeal(fare: Fare, lichen: Size, is_camp: Bool) -> Appeal {
   // A rich mat only counts as far as the animals can reach it.
   food = fare.greens + fare.feed + fare.lichen * (60 + min(lichen / 25_000, 15)) / 100
 
@@ -18,19 +20,22 @@ pub proof fn food_draws_and_insects_repel(worse: Fare, better: Fare, lichen: Siz
   claim appeal(worse, lichen, is_camp) <= appeal(better, lichen, is_camp)
 }
 
-// The percentage of animals that cross to a pasture whose appeal is higher by `gain`. A few always
-// do, so a herd slowly scatters.
-fn urge(gain: Int) -> Int { (4 + gain).clamp(2, 70) }
+// The percentage of animals that cross from one pasture to another. A few always do, so a herd
+// slowly scatters.
+fn urge(here: Appeal, there: Appeal) -> Int { (4 + there - here).clamp(2, 70) }
 
 // Each week an animal tries the wind from one neighboring pasture, and may go there. `appeals` is
 // in the order of Place.all.
-pub fn wander(from: Place, appeals: [Int], edit rng: random.Rng) -> Place {
+pub fn wander(from: Place, appeals: [Appeal], edit rng: random.Rng) -> Place {
+  require appeals.size == Place.all.size
+  claim never panics
+
   to = rng.choice(from.neighbors()) else panic("every pasture has a neighbor")
-  if rng.below(100) < urge(appeals[Int(to)] - appeals[Int(from)]) { to } else { from }
+  if rng.below(100) < urge(appeals[Int(from)], appeals[Int(to)]) { to } else { from }
 }
 
 test "an animal wanders at most one pasture, and mostly to a better one" {
-  var rng = random.new(1), appeals = List.filled(Place.all.size, 0)
+  var rng = random.new(1), appeals = List.filled(Place.all.size, Appeal(0))
   appeals[Int(Place.lakemoor)] = 60
   appeals[Int(Place.gullcape)] = 100
   ends = List.filled_by(1000, _ => wander(:sunslope, appeals, edit rng))

@@ -1,5 +1,6 @@
 // Purchased feed, and how it's combined with grazing. Amounts are in kilograms.
 import ./pasture { Meal, Pasture }
+import ./totals
 
 pub table Ration | meaning: Str {
   off            | "no feed is given"
@@ -12,7 +13,7 @@ pub type Store { pub readonly kilograms: Size = 0, pub ration: Ration = :topup }
 
 pub fn Store.new() -> Store { Store {} }
 
-pub fn Store.add(edit self, kilograms: Size) { @kilograms += kilograms }
+pub fn Store.add(edit self, kilograms: Size) { @kilograms = totals.add(@kilograms, kilograms) }
 
 // The most that the family would hand out this week.
 pub fn Store.on_offer(self) -> Size {

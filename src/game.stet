@@ -11,11 +11,12 @@ import ./pasture { Meal, Pasture }
 import ./places { Place }
 import ./weather { Weather }
 import ./snow
+import ./totals { Crowns }
 
 pub type Years = Int where it >= 1
 
 // What the herd has lived through since the season began. Food is in kilograms.
-pub data Tally { opening_condition: Int, lichen_eaten: Int = 0, feed_eaten: Int = 0 }
+pub data Tally { opening_condition: Int, lichen_eaten: Size = 0, feed_eaten: Size = 0 }
 
 // A season that has just ended. `week` is its last.
 pub data Review { week: Week, book: Book, tally: Tally }
@@ -29,8 +30,8 @@ pub type Game {
   pub readonly camp: Place,
   pub readonly store: feed.Store = feed.Store(),
   pub readonly fed_last_week: Size = 0,  // kilograms
-  pub readonly crowns: Int = 5000,       // negative when the family is in debt
-  is_gathered: Bool = false,             // until the week ends
+  pub readonly crowns: Crowns = 5000,
+  is_gathered: Bool = false,  // until the week ends
   is_bankrupt: Bool = false,
   tally: Tally,
   rng: random.Rng,
@@ -149,8 +150,8 @@ pub fn Game.pass_week(edit self) -> Review? {
     invariant @store.kilograms == old @store.kilograms - @fed_last_week
 
     dinner = @tend_pasture(index, week.season(), weather)
-    @tally.lichen_eaten += dinner.grazed.lichen
-    @tally.feed_eaten += dinner.feed
+    @tally.lichen_eaten = totals.add(@tally.lichen_eaten, dinner.grazed.lichen)
+    @tally.feed_eaten = totals.add(@tally.feed_eaten, dinner.feed)
     @fed_last_week += dinner.feed
   }
 
@@ -163,7 +164,7 @@ pub fn Game.pass_week(edit self) -> Review? {
   @is_gathered = false
   if not week.ends_season() and @herd.size() > 0 { return none }
 
-  @crowns -= living_cost
+  @crowns = totals.pay_in(@crowns, -living_cost)
 
   // The trader calls in a debt once a year, as winter begins, when the autumn's sales are done.
   if @week.begins_winter() and @crowns < -credit_limit { @is_bankrupt = true }
@@ -226,7 +227,7 @@ fn Game.tend_pasture(edit self, index: Int, season: Season, weather: Weather) ->
 // The animals judge a pasture by what it would give those on it, and a small band of newcomers.
 const newcomers_appetite = 300
 
-fn Game.appeal(self, land: Pasture, weather: Weather) -> Int {
+fn Game.appeal(self, land: Pasture, weather: Weather) -> drift.Appeal {
   wanted = @herd.appetite_at(land.place) + newcomers_appetite
   is_camp = land.place == @camp
   grazed = land.offer(wanted)
@@ -239,7 +240,9 @@ fn Game.appeal(self, land: Pasture, weather: Weather) -> Int {
   )
 }
 
-fn fare(land: Pasture, dinner: Dinner, wanted: Int, insects: snow.Percent) -> Fare {
+fn fare(land: Pasture, dinner: Dinner, wanted: Size, insects: snow.Percent) -> Fare {
+  require wanted > 0
+  require dinner.grazed.greens + dinner.grazed.lichen + dinner.feed <= wanted
   claim result.effort == snow.effort_of(land.snow.layers)
   claim is_share(result.greens, dinner.grazed.greens, wanted)
   claim is_share(result.lichen, dinner.grazed.lichen, wanted)
@@ -261,8 +264,8 @@ spec fn is_share(percent: Int, found: Int, wanted: Int) -> Bool {
 }
 
 // The share of its appetite that each animal gets, when a herd that wants `wanted` finds `found`.
-fn share(found: Int, wanted: Int) -> snow.Percent {
-  require 0 <= found <= wanted, wanted > 0
+fn share(found: Size, wanted: Size) -> snow.Percent {
+  require found <= wanted, wanted > 0
   claim is_share(result, found, wanted)
 
   found * 100 / wanted

@@ -4,6 +4,7 @@ import ./animal { Animal, Fare, Kind }
 import ./calendar { Season }
 import ./drift
 import ./places { Place }
+import ./totals
 
 // What has happened to the head count since the book was opened.
 pub data Book {
@@ -96,7 +97,8 @@ pub fn Herd.live_on(edit self, place: Place, fare: Fare, edit rng: random.Rng) {
 }
 
 // `appeals` is in the order of Place.all.
-pub fn Herd.wander(edit self, appeals: [Int], edit rng: random.Rng) {
+pub fn Herd.wander(edit self, appeals: [drift.Appeal], edit rng: random.Rng) {
+  require appeals.size == Place.all.size
   claim @book == old @book
   claim @animals.size == (old @animals).size and every index in 0..@animals.size {
     @animals[index] == Animal { ..(old @animals)[index], at: @animals[index].at }
@@ -129,7 +131,7 @@ pub fn Herd.calve(edit self, edit rng: random.Rng) {
     if each.calve(edit rng) is some(calf) { calves.push(calf) }
   }
 
-  @book.born += calves.size
+  @book.born = totals.add(@book.born, calves.size)
   @animals.append(calves)
   @strays.clear()
 }
@@ -237,6 +239,6 @@ pub fn Herd.sell(edit self, count: Size, kind: Kind) -> Int {
   }
 
   @animals = kept
-  @book.sold += count
+  @book.sold = totals.add(@book.sold, count)
   takings
 }

@@ -1,6 +1,8 @@
 // reindeer [--seed N] [--years N]
 //
 // Reads a command from each line of standard input, and prints the game's answer.
+must only panic explicitly
+
 import cli
 import io
 import ./game { Game }

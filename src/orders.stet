@@ -90,7 +90,7 @@ fn Game.gather(edit self) -> Outcome {
 
   before = @herd.size()
   @herd.gather(@camp, @week.season(), edit @rng)
-  @crowns -= gathering_cost
+  @crowns = totals.pay_in(@crowns, -gathering_cost)
   @is_gathered = true
   :gathered(@herd.size() - before)
 }
@@ -106,7 +106,7 @@ fn Game.sell(edit self, count: Amount, kind: Kind) -> Outcome {
   if count > @herd.count(kind) { fail Refusal.too_few(kind) }
 
   takings = @herd.sell(count, kind)
-  @crowns += takings
+  @crowns = totals.pay_in(@crowns, takings)
   :sold(takings)
 }
 

@@ -11,7 +11,7 @@ pub type Pasture {
   pub readonly greens: Int,
 }
   claim 0 <= @lichen <= full_mat(@place)
-  claim @greens >= 0
+  claim 0 <= @greens <= @place.greens * 1000
 
   // Only growth adds lichen, and only the weather changes the snow.
   claim every method except [grow] { @lichen <= old @lichen }
@@ -145,7 +145,7 @@ pub fn Pasture.years_of_rest(self) -> Int {
   years
 }
 
-pub data Meal { greens: Int, lichen: Int }
+pub data Meal { greens: Size, lichen: Size }
 
 // What animals that want this much in a week can find here. They take the greens first.
 pub fn Pasture.offer(self, wanted: Size) -> Meal {
@@ -187,7 +187,9 @@ pub fn Pasture.graze(edit self, wanted: Size) -> Meal {
   meal = @offer(wanted)
   @greens -= meal.greens
   @lichen -= meal.lichen
-  if @snow.is_bare() { @lichen -= min(wanted * @lichen / trampling_mat, @lichen) }
+  if @snow.is_bare() {
+    @lichen -= min(wanted, trampling_mat) * @lichen / trampling_mat
+  }
 
   meal
 }

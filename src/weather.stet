@@ -13,7 +13,7 @@ pub data Weather { temperature: Celsius, precipitation: Precipitation }
 // Each use of a seed has its own streams of random numbers.
 type Topic = week | year | cycle
 
-fn dice(seed: Int, topic: Topic, index: Int) -> random.Rng {
+fn dice(seed: Int, topic: Topic, index: Size) -> random.Rng {
   random.stream(seed, index * Topic.all.size + Int(topic))
 }
 
