@@ -101,6 +101,21 @@ test "a careful herder wins more games than not" {
   expect List.filled_by(100, seed => Herder {}.play(seed)).count(is_won) > 50
 }
 
+test "the epilogue says that the game is won just when all four goals are met at the handover" {
+  games = Herder {}.games() + Herder { cows: 300 }.games()
+  for state in games {
+    ending = state.ending() else panic("the game is over")
+    has_won = ending == :handover
+      and state.herd.count(:cow) >= 180
+      and state.crowns >= 0
+      and state.pasture(:pineheath).lichen + state.pasture(:lakemoor).lichen >= 990_000
+      and state.pasture(:ravenwood).lichen + state.pasture(:highridge).lichen >= 176_000
+    expect epilogue(state, ending).ends_with(if has_won { "You win." } else { "You lose." })
+  }
+
+  expect games.any(is_won)
+}
+
 test "sitting out the ice loses the cows" {
   expect Herder { ice_plan: :sit_it_out }.games().all(state => not Goal.cows.is_met(state))
 }

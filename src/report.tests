@@ -1,3 +1,5 @@
+import ./places { Place }
+
 fn next_report(edit state: Game) -> Text {
   loop {
     if state.pass_week() is some(review) { return season(review, state) }
@@ -7,6 +9,12 @@ fn next_report(edit state: Game) -> Text {
 fn row(report: Str, label: Str) -> Text {
   line = report.lines().filter(each => each.starts_with(label)).first() else panic("no such row")
   line.trim_prefix(label).trim()
+}
+
+fn trend(before: Int, state: Game) -> Text {
+  now = state.herd.condition() / 10
+  if now == before { return "({now}), unchanged" }
+  if now > before { "({now}), up {now - before}" } else { "({now}), down {before - now}" }
 }
 
 test "the printed head count adds up, from the herd before to the herd after" {
@@ -35,6 +43,45 @@ test "a report names the pastures that need rest, the worst first" {
   report = next_report(edit state)
   rest = state.pasture(:ravenwood).years_of_rest()
   expect rest > 2 and row(report, "Needs rest").starts_with("Ravenwood {rest} years")
+}
+
+test "a report lists every pasture under 55%, and no other" {
+  var state = Game(1, 3), most_listed = 0
+  for place in [Place.gullcape, :whitefell, :highridge, :cloudmire, :ravenwood, :highridge] {
+    _ = state.obey(:gather)
+    _ = state.obey(:move(place))
+    report = next_report(edit state)
+    needs = report.cut_text("Needs rest").1 else panic("no such row")
+    for land in state.pastures {
+      is_worn = land.lichen * 100 < land.place.lichen * 1000 * 55
+      expect needs.contains(land.place.title) == is_worn
+      expect needs.contains("{land.place.title} {land.years_of_rest()} year") == is_worn
+    }
+
+    most_listed = max(most_listed, Place.all.count(each => needs.contains(each.title)))
+  }
+
+  expect most_listed > 3  // That takes a second line.
+}
+
+test "a report gives the season's own change in condition, and what left the land and the store" {
+  var state = Game(1, 1)
+  before = state.herd.condition() / 10  // The journey counts toward the season.
+  _ = state.obey(:buy(12))
+  _ = state.obey(:move(:pineheath))
+  _ = state.obey(:feed(:off))
+  autumn = next_report(edit state)
+  expect row(autumn, "Condition").ends_with(trend(before, state))
+  _ = next_report(edit state)
+
+  // There's snow all winter, so no lichen grows or is trampled.
+  _ = state.obey(:feed(:full))
+  (lichen, opening) = (state.pastures.sum(land => land.lichen), state.herd.condition() / 10)
+  winter = next_report(edit state)
+  eaten = lichen - state.pastures.sum(land => land.lichen)
+  expect state.store.kilograms == 0 and state.herd.condition() / 10 < opening
+  expect row(winter, "Eaten") == "{views.tonnes(eaten)} of lichen, 12 t of feed"
+  expect row(winter, "Condition").ends_with(trend(opening, state))
 }
 
 test "the spring's report counts the calves" {

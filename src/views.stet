@@ -169,6 +169,23 @@ test "the map shows the camp and the animals" {
   ]
 }
 
+test "the range and a look show each pasture's own lichen and digging effort" {
+  var state = Game(2, 1)
+  while not state.pasture(:pineheath).snow.has_ice() { _ = state.pass_week() }
+  table_text = range(state)
+  rows = table_text.lines()
+  for index, land in state.pastures {
+    effort = land.snow.layers.sum(layer => layer.water * layer.kind.hardness)
+    row = rows[index + 1].trim_suffix(", ice")
+    expect row.contains(land.place.title) and row.contains(" {land.lichen / 1000} t ")
+    expect row.ends_with("({effort})")
+
+    shown = look(state, land.place)
+    expect shown.contains("Lichen: {land.lichen / 1000} t")
+      and shown.contains("({effort}). An animal")
+  }
+}
+
 test "a snow pit shows the layers that make up the effort" {
   var pack = Snowpack()
   for water in [20, 30, 10] { pack.snowfall(water) }
