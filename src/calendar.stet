@@ -72,3 +72,10 @@ test "the seasons follow each other, and then a new year begins" {
     }
   }
 }
+
+test "the rut, the calving and the start of winter each have one week of the year" {
+  weeks = List.filled_by(2 * weeks_in_year, number => Week { number })
+  expect weeks.filter(week => week.is_rut()).map(week => week.number) == [4, 56]
+  expect weeks.filter(week => week.is_calving()).map(week => week.number) == [36, 88]
+  expect weeks.filter(week => week.begins_winter()).map(week => week.number) == [15, 67]
+}

@@ -118,10 +118,10 @@ pub fn Game.pass_week(edit self) -> Review? {
 
   claim @store.kilograms == old @store.kilograms - @fed_last_week
 
-  // Only a debt past the limit loses the herd to the trader, and only as winter begins.
-  claim if @is_bankrupt and not old @is_bankrupt {
-    @week.begins_winter() and @crowns < -credit_limit
-  }
+  // The family's living is paid for with each report. A debt past the limit loses the herd to the
+  // trader as winter begins, and nothing else does.
+  claim @crowns == old @crowns - if result is none { 0 } else { living_cost }
+  claim @is_bankrupt == (old @is_bankrupt or (@week.begins_winter() and @crowns < -credit_limit))
 
   // A report accounts for the whole way from the last report's head count to today's.
   claim match result {

@@ -106,6 +106,16 @@ test "a sale needs a gathering, the animals and a buyer" {
   expect game.obey(:sell(1, :cow)) fails :no_buyer
 }
 
+expect Season.all.filter(has_buyer) == [:autumn, :autumn_winter, :winter, :spring_winter]
+expect Game(1, 1).store.ration == :topup
+
+test "the trader waits for a debt of 8,000 kr, but not for a crown more" {
+  (debt, ending) = each((8000, none), (8001, some(Ending.bankrupt)))
+  var game = Game { ..Game(1, 1), crowns: 2 * living_cost - debt }
+  game.pass_until(:winter)
+  expect game.crowns == -debt and game.ending() == ending
+}
+
 test "feed is bought with the purse and then on credit, and is dearer in winter" {
   var game = Game(1, 1)
   expect game.obey(:buy(each(77, Int.max_value()))) fails :too_dear(76)

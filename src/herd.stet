@@ -121,6 +121,7 @@ pub fn Herd.rut(edit self, edit rng: random.Rng) {
 pub fn Herd.calve(edit self, edit rng: random.Rng) {
   claim @book == Book { ..old @book, born: @book.born }
   claim 0 <= @book.born - old @book.born <= (old @animals).count(each => each.is_pregnant)
+  claim @strays.is_empty()
 
   var calves = List<Animal>()
   for index in 0..@animals.size {

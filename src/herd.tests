@@ -70,6 +70,33 @@ test "driving is hard on newborn calves" {
   expect herd.animals.map(each => each.condition) == [776, 692]
 }
 
+test "a gathering costs condition, and in spring costs calves eight times as much" {
+  var herd = herd_of([(1, cow), (1, calf)]), rng = random.new(1)
+  herd.gather(:lakemoor, :spring, edit rng)
+  expect herd.animals.map(each => each.condition) == [785, 680]
+  herd.gather(:lakemoor, :autumn, edit rng)
+  expect herd.animals.map(each => each.condition) == [770, 665]
+}
+
+test "a gathering finds about 60% of the strays" {
+  var herd = Herd { ..herd_of([]), strays: List.filled(2000, cow) }, rng = random.new(1)
+  herd.gather(:lakemoor, :autumn, edit rng)
+  expect 1130 < herd.size() < 1270
+}
+
+test "one bull serves 15 cows" {
+  // A fat cow that's served conceives 92 times in 100, and these bulls can serve half of them.
+  var herd = herd_of([(30_000, cow), (1000, bull)]), rng = random.new(1)
+  herd.rut(edit rng)
+  expect 13_500 < herd.animals.count(each => each.is_pregnant) < 14_100
+}
+
+test "a herd with no cows has no rut" {
+  var herd = herd_of([(3, bull), (3, calf)]), rng = random.new(1)
+  herd.rut(edit rng)
+  expect not herd.animals.any(each => each.is_pregnant)
+}
+
 test "the old and the thin are sold first, and fetch less" {
   thin = Animal { ..calf, condition: 300 }
   var herd =

@@ -59,6 +59,20 @@ test "selling the last animal ends the game" {
   expect reply.is_last and reply.text.contains("nothing to hand on.\nYou lose.")
 }
 
+test "a herd that dies out gets a last report, and ends the game" {
+  var state = Game(2, 10)
+  _ = type_in(edit state, "gather; sell 199 cows; sell 130 calves; sell 20 bulls")
+  var reply = Reply { text: "" }
+  while not reply.is_last {
+    // The last cow is driven back and forth until she starves.
+    _ = type_in(edit state, "move ravenwood; move gullcape; ".repeat(10) + "gather")
+    reply = answer(edit state, "week")
+  }
+
+  expect reply.text.starts_with("=== Report") and reply.text.contains("found = 0\n")
+  expect reply.text.contains("nothing to hand on.\nYou lose.")
+}
+
 test "a debt past the limit is only called in as winter begins" {
   var state = Game(1, 10)
   _ = type_in(edit state, "buy 76; feed off; next")
