@@ -64,24 +64,32 @@ test "a report lists every pasture under 55%, and no other" {
   expect most_listed > 3  // That takes a second line.
 }
 
-test "a report gives the season's own change in condition, and what left the land and the store" {
+test "a report gives the change in condition since the last one" {
   var state = Game(1, 1)
-  before = state.herd.condition() / 10  // The journey counts toward the season.
+  for place in [Place.sunslope, :pineheath, :lakemoor, :pineheath, :sunslope, :gullcape] {
+    before = state.herd.condition() / 10  // The journey counts toward the season.
+    _ = state.obey(:move(place))
+    printed = row(next_report(edit state), "Condition")
+    expect printed.split_text(", with").first() is some(start)
+      and start.ends_with(trend(before, state))
+  }
+}
+
+test "a report gives what left the land and the store" {
+  var state = Game(1, 1)
   _ = state.obey(:buy(12))
   _ = state.obey(:move(:pineheath))
   _ = state.obey(:feed(:off))
-  autumn = next_report(edit state)
-  expect row(autumn, "Condition").ends_with(trend(before, state))
+  _ = next_report(edit state)
   _ = next_report(edit state)
 
   // There's snow all winter, so no lichen grows or is trampled.
   _ = state.obey(:feed(:full))
-  (lichen, opening) = (state.pastures.sum(land => land.lichen), state.herd.condition() / 10)
+  lichen = state.pastures.sum(land => land.lichen)
   winter = next_report(edit state)
   eaten = lichen - state.pastures.sum(land => land.lichen)
-  expect state.store.kilograms == 0 and state.herd.condition() / 10 < opening
+  expect state.store.kilograms == 0
   expect row(winter, "Eaten") == "{views.tonnes(eaten)} of lichen, 12 t of feed"
-  expect row(winter, "Condition").ends_with(trend(opening, state))
 }
 
 test "the spring's report counts the calves" {
