@@ -20,8 +20,8 @@
 - The weather depends only on the seed. In years 1 to 3, 4 to 6 and so on, at least one winter has a
   warm storm.
 - Snow lies as powder, and is packed by the next fall. A thaw melts from the top and leaves slush,
-  which freezes to a crust. Rain pools on the ground, and freezes to ice. The lightest snowfall leaves
-  1 cm of powder, even on a pasture that keeps little of its snow.
+  which freezes to a crust. Rain pools on the ground, and freezes to ice. The lightest snowfall
+  leaves 1 cm of powder, even on a pasture that keeps little of its snow.
 - Digging is easy up to an effort of 400, and gives less and less until it's locked at 1,000.
 - Animals eat greens before lichen, and only greens fatten them. A mat under 40% doesn't fill them.
 - Where there's no snow, grazing animals also trample lichen.

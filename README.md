@@ -37,24 +37,49 @@ It ends with the snow that the herd is standing on:
     Digging: LOCKED (1073). An animal can dig up 0% of what it needs.
 
 ## What's proved
-- A pasture's digging effort is the sum over the layers lying on it, and grazing and growth leave
-  those layers alone. Harder snow never lets an animal dig up more, and locked snow gives nothing.
-- Snow that's laid on a pack adds a layer and makes digging harder. A freeze leaves no slush, and
-  never makes digging easier.
-- A meal is no more than the pasture and the feed store hold, and is taken out of them. On a thick
-  enough mat, the animals get all that the snow lets them reach.
-- No order changes a pasture. A week adds at most 0.2% of a full lichen mat, and nothing outside the
-  four growing seasons.
-- The head count always equals the last report's, plus births and strays found, less sales, deaths
-  and strays lost. Each report's figures lead from the previous count to the new one.
-- An order that's refused changes nothing.
+- **Digging.** A pasture's effort is the sum over the layers lying on it. That effort limits what
+  the animals there dig up, and is the one that they pay for in condition. Harder snow never gives
+  more food or costs less, and locked snow gives nothing.
+- **Snow.** Each week, every pasture's layers change by just that week's snowfall, thaw or freeze.
+  Every snowfall adds a layer. Every thaw melts from the top, and leaves slush on any snow that
+  outlasts it. A cold week never makes digging easier, and after a thaw that left slush it makes it
+  harder.
+- **Food.** A meal is no more than the pasture and the feed store hold, and is taken out of them.
+  The animals on a pasture live on their share of that meal and no more, and only those at the camp
+  get feed. On a thick enough mat, they can get all that the snow lets them reach.
+- **Lichen.** No order changes a pasture. Whatever is typed, a mat gains at most 0.2% of its best
+  for each week that passes, and nothing outside the four growing seasons. In those seasons, each
+  week's growth does add to a mat that's under 90%.
+- **The head count** always equals the last report's, plus births and strays found, less sales,
+  deaths and strays lost. Each report's figures lead from the previous count to the new one. A sale
+  is booked for the number ordered, and births are booked only at the calving.
+- **Orders.** An order is obeyed unless one of the game's reasons for refusing it applies. The
+  answer to a refused order, a line that isn't understood or a look at the range changes nothing.
+- **Debt.** The trader takes the herd just when the family owes over 8,000 kr as winter begins.
+- **Crashes.** Reading a command never crashes. The game's own arithmetic and indexes are safe,
+  apart from the totals that are checked at run time.
+
+## Where the proofs stop
+- Digging and meals are followed as far as each animal's condition once it has eaten. That the rest
+  of the week gives it nothing more is only tested.
+- The proofs take the week's weather, the calendar and the tables of snow, pastures and animals as
+  given. Those are tested, or are the game's own choices.
+- They start from the command that a line was read as, and end at the figures that are to be
+  printed.
+
+## What's checked at run time
+The purse has room for ten trillion crowns, and the counts of weeks, animals and kilograms for 2^56.
+Passing either would stop the game, but no game is played for that long.
 
 ## What's only tested
-- What a thaw does to the layers, and which weather brings a snowfall, a thaw or a freeze.
-- That lichen does grow back, and in the years of rest that a report gives.
-- Drifting, condition, the chances of births and deaths, prices and the endings.
-- Reading commands, and the printed text, including that the printed head count adds up.
-- That nothing you type crashes the game. Arithmetic and indexes that aren't proved safe are checked
-  at run time.
+- The weather that a seed brings, and that the snow is gone by the end of summer.
+- That lichen comes back in the years of rest that a report gives.
+- Drifting, the cost of journeys and gatherings, the chances of births, deaths and strays, which
+  cause a loss is put down to, prices and the verdict.
+- Which command a line is read as, that an accepted move or ration takes effect, and that blank
+  lines are ignored.
+- The printed text, including each pasture's effort and that the head count adds up.
+- That the libraries which read lines and lay out tables don't crash, even on a 10 MB line or on
+  bytes that aren't text.
 - The balance. Over a hundred seeds, a simple careful herder wins more often than not. Over ten,
   herders who overstock, sit out the ice or spend the reserves on ordinary winters always lose.
