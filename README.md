@@ -39,7 +39,7 @@ It ends with the snow that the herd is standing on:
 ## What's proved
 - **Digging.** A pasture's effort is the sum over the layers lying on it. That effort limits what
   the animals there dig up, and is the one that they pay for in condition. Harder snow never gives
-  more food or costs less, and locked snow gives nothing.
+  more food, or makes the same meal cost less. Locked snow gives nothing.
 - **Snow.** Each week, every pasture's layers change by just that week's snowfall, thaw or freeze.
   Every snowfall adds a layer. Every thaw melts from the top, and leaves slush on any snow that
   outlasts it. A cold week never makes digging easier, and after a thaw that left slush it makes it

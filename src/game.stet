@@ -77,6 +77,8 @@ pub fn Game.pasture(self, place: Place) -> read Pasture {
 pub type Ending = no_herd | bankrupt | handover
 
 pub fn Game.ending(self) -> Ending? {
+  claim (result == Ending.bankrupt) == (@is_bankrupt and @herd.animals.size > 0)
+
   if @herd.size() == 0 { return :no_herd }
   if @is_bankrupt { return :bankrupt }
   if @week.year() > @years { return :handover }
@@ -197,6 +199,14 @@ fn Game.tend_pasture(edit self, index: Int, season: Season, weather: Weather) ->
   spec appetite = (old @herd).appetite_at(before.place)
   claim result.grazed.greens + result.grazed.lichen
     <= appetite * snow.reach(@pastures[index].snow.effort()) / 100
+
+  // On a thick enough mat nothing else does, unless they're kept on a full ration.
+  spec is_thick = before.lichen >= appetite
+    and before.lichen * 100 >= pasture.full_mat(before.place) * pasture.thin_percent
+  claim if is_thick and (before.place != @camp or @store.ration != :full) {
+    result.grazed.greens + result.grazed.lichen
+      == appetite * snow.reach(@pastures[index].snow.effort()) / 100
+  }
 
   // The animals here live on that dinner, under that snow, and the others aren't touched.
   claim if appetite == 0 {
