@@ -78,6 +78,16 @@ test "a migration takes the animals at the camp, and tires them by its length" {
   expect game.obey(:move(:cloudmire)) fails :already_there
 }
 
+test "moving to the calving ground before the calving is no harder on last year's calves" {
+  var game = Game { ..Game(1, 1), week: Week { number: 34 } }
+  expect (game.week.season(), game.week.of_season()) == (:spring, 1)
+  before = game.herd.animals
+  _ = game.obey(:move(:sunslope))
+  for index, each in before {
+    expect game.herd.animals[index].condition == each.condition - 12
+  }
+}
+
 test "a gathering collects the herd and some strays, once a week" {
   var game = Game(1, 1)
   game.pass_until(:spring_winter)
