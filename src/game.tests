@@ -88,6 +88,39 @@ test "moving to the calving ground before the calving is no harder on last year'
   }
 }
 
+// A herd of calves on Pineheath, this many weeks after the week that they were born in.
+fn calves_aged(weeks: Size, count: Size) -> Game {
+  calf = Animal { is_female: true, age: 0, condition: 800, at: :pineheath }
+  birth = Week { number: 36 }
+  expect birth.is_calving()
+  week = Week { number: birth.number + weeks }
+  Game { ..Game(1, 2), week, camp: :pineheath, herd: Herd(List.filled(count, calf)) }
+}
+
+test "only in its first two weeks does handling cost a calf more than a grown animal" {
+  (order, toll) = each((Order.move(:lakemoor), 12), (Order.gather, 15))
+  weeks = each(1..=calendar.weeks_in_year)
+  var game = calves_aged(weeks, 1)
+  _ = game.obey(order)
+  expect game.herd.condition() == 800 - toll * if weeks <= 2 { 8 } else { 1 }
+}
+
+test "only in its first six weeks is a calf easy prey" {
+  weeks = each(1..calendar.weeks_in_year)
+  var game = calves_aged(weeks, 20_000)
+  book = game.pass_week()?.book else game.herd.book
+
+  // Predators here would take 8 of as many grown animals.
+  expect if weeks <= 6 { 80 < book.killed < 180 } else { 0 < book.killed < 40 }
+}
+
+test "calves are easy prey in the week that they're born" {
+  cow = Animal { is_female: true, age: 4, condition: 800, at: :pineheath, is_pregnant: true }
+  var game = Game { ..calves_aged(0, 0), herd: Herd(List.filled(20_000, cow)) }
+  _ = game.pass_week()
+  expect 80 < game.herd.book.killed < 180
+}
+
 test "a gathering collects the herd and some strays, once a week" {
   var game = Game(1, 1)
   game.pass_until(:spring_winter)
