@@ -29,8 +29,10 @@
 - Only animals at the camp get feed, which never spoils. The ration starts as `topup`.
 - Only animals away from the camp stray. A gathering finds about 60% of the strays and the rest are
   lost, as are any that are still out at calving.
-- Each leg of a migration costs condition, and so does a gathering. In spring it costs calves eight
-  times as much. The herd can be gathered once a week, even in debt.
+- Each leg of a migration costs condition, and so does a gathering. From the calving to the end of
+  spring, it costs calves eight times as much. The herd can be gathered once a week, even in debt.
+- Predators take calves twice as often as grown animals, and 15 times as often from their birth to
+  the end of spring-summer.
 - The rut is in week 5 of autumn, and needs a bull for every 15 cows. Calving is in week 3 of spring,
   when last year's calves become cows and bulls. Thin cows conceive less and lose more calves.
 - The buyer comes from autumn to spring-winter, takes the oldest and then the thinnest, and pays by

@@ -1,6 +1,6 @@
 // One reindeer, and what a week does to it.
 import random
-import ./calendar { Season }
+import ./calendar { Week }
 import ./places { Place }
 import ./snow { Percent }
 
@@ -126,19 +126,22 @@ pub const starving = 250
 pub const old_age = 12
 
 // How the herd loses this animal this week, if it does. The risks are out of 10,000.
-pub fn Animal.fate(self, season: Season, camp: Place, edit rng: random.Rng) -> Fate? {
+pub fn Animal.fate(self, week: Week, camp: Place, edit rng: random.Rng) -> Fate? {
   claim if @condition >= starving { result != Fate.starves }
   claim if @age < old_age { result != Fate.dies_old }
   claim if @at == camp { result != Fate.strays }
 
   if rng.below(10_000) < (starving - @condition) * 12 { return :starves }
-  if rng.below(10_000) < @at.predators * @frailty(season) { return :is_killed }
+  if rng.below(10_000) < @at.predators * @frailty(week) { return :is_killed }
   if @age >= old_age and rng.below(10_000) < 80 { return :dies_old }
   if @at != camp and rng.below(10_000) < 40 { return :strays }
   none
 }
 
-// How many times as likely a predator is to take it as to take a grown animal.
-fn Animal.frailty(self, season: Season) -> Int {
-  if @kind() != :calf { 1 } else if season is :spring | :spring_summer { 15 } else { 2 }
+// How many times as likely a predator is to take it as to take a grown animal, as this week ends.
+fn Animal.frailty(self, week: Week) -> Int {
+  if @kind() != :calf { return 1 }
+
+  is_young = week.is_calving() or week.follows_calving() or week.season() == :spring_summer
+  if is_young { 15 } else { 2 }
 }

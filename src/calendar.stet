@@ -40,7 +40,12 @@ pub fn Week.is_rut(self) -> Bool { @position() == (:autumn, 5) }
 
 pub fn Week.begins_winter(self) -> Bool { @position() == (:winter, 1) }
 
-pub fn Week.is_calving(self) -> Bool { @position() == (:spring, 3) }
+const calving_week = 3
+
+pub fn Week.is_calving(self) -> Bool { @position() == (:spring, calving_week) }
+
+// What's left of spring once the calves are born. Earlier in it, a calf is nearly a year old.
+pub fn Week.follows_calving(self) -> Bool { @season() == :spring and @of_season() > calving_week }
 
 pub fn Week.next(self) -> Week { Week { number: totals.add(@number, 1) } }
 

@@ -161,7 +161,7 @@ pub fn Game.pass_week(edit self) -> Review? {
   @herd.wander(appeals, edit @rng)
   if week.is_rut() { @herd.rut(edit @rng) }
   if week.is_calving() { @herd.calve(edit @rng) }
-  @herd.suffer_losses(week.season(), @camp, edit @rng)
+  @herd.suffer_losses(week, @camp, edit @rng)
   @week = week.next()
   @is_gathered = false
   if not week.ends_season() and @herd.size() > 0 { return none }

@@ -1,7 +1,7 @@
 // The family's animals, and the book that accounts for every one of them.
 import random
 import ./animal { Animal, Fare, Kind }
-import ./calendar { Season }
+import ./calendar { Week }
 import ./drift
 import ./places { Place }
 import ./totals
@@ -138,7 +138,7 @@ pub fn Herd.calve(edit self, edit rng: random.Rng) {
 }
 
 // A week's deaths and strays.
-pub fn Herd.suffer_losses(edit self, season: Season, camp: Place, edit rng: random.Rng) {
+pub fn Herd.suffer_losses(edit self, week: Week, camp: Place, edit rng: random.Rng) {
   claim @book.opening == old @book.opening and @book.sold == old @book.sold
   claim @book.born == old @book.born and @book.returned == old @book.returned
   claim @strays.size - (old @strays).size == @book.strayed - old @book.strayed
@@ -157,7 +157,7 @@ pub fn Herd.suffer_losses(edit self, season: Season, camp: Place, edit rng: rand
   for index, each in @animals {
     invariant balance(@book) == kept.size + @animals.size - index
 
-    match each.fate(season, camp, edit rng) {
+    match each.fate(week, camp, edit rng) {
       none => kept.push(each)
       some(:starves) => @book.starved += 1
       some(:is_killed) => @book.killed += 1
@@ -179,18 +179,18 @@ const gathering_toll = 15
 // A calf that's driven in the spring of its birth suffers this many times as much.
 const newborn_strain = 8
 
-fn strain(each: Animal, season: Season) -> Int {
-  if each.kind() == :calf and season == :spring { newborn_strain } else { 1 }
+fn strain(each: Animal, week: Week) -> Int {
+  if each.kind() == :calf and week.follows_calving() { newborn_strain } else { 1 }
 }
 
 // Drives the animals on one pasture to another. The rest stay where they are.
-pub fn Herd.drive(edit self, from: Place, to: Place, season: Season) {
+pub fn Herd.drive(edit self, from: Place, to: Place, week: Week) {
   claim @book == old @book
 
   for edit each in @animals {
     if each.at != from { continue }
     each.at = to
-    each.change_condition(-leg_toll * from.distance(to) * strain(each, season))
+    each.change_condition(-leg_toll * from.distance(to) * strain(each, week))
   }
 }
 
@@ -198,7 +198,7 @@ const strays_found_percent = 60
 
 // Brings every animal to the camp. The neighbors bring the strays that they've found, and the
 // others are gone for good.
-pub fn Herd.gather(edit self, camp: Place, season: Season, edit rng: random.Rng) {
+pub fn Herd.gather(edit self, camp: Place, week: Week, edit rng: random.Rng) {
   claim @book == Book { ..old @book, returned: @book.returned }
   claim 0 <= @book.returned - old @book.returned <= (old @strays).size and @strays.is_empty()
   claim every each in @animals { each.at == camp }
@@ -212,7 +212,7 @@ pub fn Herd.gather(edit self, camp: Place, season: Season, edit rng: random.Rng)
 
   for edit each in @animals {
     each.at = camp
-    each.change_condition(-gathering_toll * strain(each, season))
+    each.change_condition(-gathering_toll * strain(each, week))
   }
 }
 

@@ -2,6 +2,11 @@ const cow = Animal { is_female: true, age: 4, condition: 800, at: :pineheath }
 const bull = Animal { ..cow, is_female: false }
 const calf = Animal { ..cow, age: 0 }
 
+const autumn = Week { number: 0 }
+const winter = Week { number: 15 }
+const after_calving = Week { number: 37 }
+const spring_summer = Week { number: 39 }
+
 fn herd_of(groups: [(Int, Animal)]) -> Herd {
   Herd(groups.flat_map(((count, each)) => List.filled(count, each)))
 }
@@ -10,7 +15,7 @@ fn Herd.pass_weeks(edit self, weeks: Int, fare: Fare, camp: Place) {
   var rng = random.new(1)
   for _ in 0..weeks {
     @live_on(:pineheath, fare, edit rng)
-    @suffer_losses(:winter, camp, edit rng)
+    @suffer_losses(winter, camp, edit rng)
   }
 }
 
@@ -64,23 +69,23 @@ test "calves need bulls, a fat autumn and a bearable winter" {
 
 test "driving is hard on newborn calves" {
   var herd = herd_of([(1, cow), (1, calf)])
-  herd.drive(:pineheath, :lakemoor, :spring)
+  herd.drive(:pineheath, :lakemoor, after_calving)
   expect herd.animals.map(each => each.condition) == [788, 704]
-  herd.drive(:lakemoor, :pineheath, :spring_summer)
+  herd.drive(:lakemoor, :pineheath, spring_summer)
   expect herd.animals.map(each => each.condition) == [776, 692]
 }
 
-test "a gathering costs condition, and in spring costs calves eight times as much" {
+test "a gathering costs condition, and costs newborn calves eight times as much" {
   var herd = herd_of([(1, cow), (1, calf)]), rng = random.new(1)
-  herd.gather(:lakemoor, :spring, edit rng)
+  herd.gather(:lakemoor, after_calving, edit rng)
   expect herd.animals.map(each => each.condition) == [785, 680]
-  herd.gather(:lakemoor, :autumn, edit rng)
+  herd.gather(:lakemoor, autumn, edit rng)
   expect herd.animals.map(each => each.condition) == [770, 665]
 }
 
 test "a gathering finds about 60% of the strays" {
   var herd = Herd { ..herd_of([]), strays: List.filled(2000, cow) }, rng = random.new(1)
-  herd.gather(:lakemoor, :autumn, edit rng)
+  herd.gather(:lakemoor, autumn, edit rng)
   expect 1130 < herd.size() < 1270
 }
 

@@ -80,7 +80,7 @@ fn Game.move(edit self, place: Place) -> Outcome {
   if place == @camp { fail Refusal.already_there }
 
   outcome = Outcome.moved(@herd.count_at(@camp), @camp.distance(place))
-  @herd.drive(@camp, place, @week.season())
+  @herd.drive(@camp, place, @week)
   @camp = place
   outcome
 }
@@ -89,7 +89,7 @@ fn Game.gather(edit self) -> Outcome {
   if @is_gathered { fail Refusal.already_gathered }
 
   before = @herd.size()
-  @herd.gather(@camp, @week.season(), edit @rng)
+  @herd.gather(@camp, @week, edit @rng)
   @crowns = totals.pay_in(@crowns, -gathering_cost)
   @is_gathered = true
   :gathered(@herd.size() - before)
