@@ -26,7 +26,8 @@ test "each ration" {
 
 test "the store runs out" {
   expect dinner(200, :topup) == (500, 200)
-  expect dinner(200, :full) == (400, 200)
+  expect dinner(200, :full) == (500, 200)
+  expect dinner(700, :full) == (300, 700)
   expect dinner(0, :full) == (500, 0)
 }
 
