@@ -36,6 +36,11 @@ pub fn Store.dine(edit self, edit land: Pasture, wanted: Size, is_camp: Bool) ->
   claim @ration == old @ration
   claim if not is_camp or @ration == :off { result.feed == 0 }
 
+  // Whatever the ration, nobody goes hungry while there's grazing within reach.
+  spec in_reach = (old land).offer(wanted)
+  claim result.grazed.greens + result.grazed.lichen
+    == min(in_reach.greens + in_reach.lichen, wanted - result.feed)
+
   // Nobody goes hungry at the camp while there's feed to give.
   claim if is_camp and @ration != :off and @kilograms > 0 {
     result.grazed.greens + result.grazed.lichen + result.feed == wanted

@@ -200,12 +200,12 @@ fn Game.tend_pasture(edit self, index: Int, season: Season, weather: Weather) ->
   claim result.grazed.greens + result.grazed.lichen
     <= appetite * snow.reach(@pastures[index].snow.effort()) / 100
 
-  // On a thick enough mat nothing else does, unless they're kept on a full ration.
+  // On a thick enough mat nothing else does, until they're full.
   spec is_thick = before.lichen >= appetite
     and before.lichen * 100 >= pasture.full_mat(before.place) * pasture.thin_percent
-  claim if is_thick and (before.place != @camp or @store.ration != :full) {
+  claim if is_thick {
     result.grazed.greens + result.grazed.lichen
-      == appetite * snow.reach(@pastures[index].snow.effort()) / 100
+      == min(appetite * snow.reach(@pastures[index].snow.effort()) / 100, appetite - result.feed)
   }
 
   // The animals here live on that dinner, under that snow, and the others aren't touched.
