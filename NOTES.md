@@ -26,7 +26,8 @@
 - Animals eat greens before lichen, and only greens fatten them. A mat under 40% doesn't fill them.
 - Where there's no snow, grazing animals also trample lichen.
 - A pasture needs rest when its mat is under 55%. The years given assume that nothing grazes it.
-- Only animals at the camp get feed, which never spoils. The ration starts as `topup`.
+- Only animals at the camp get feed, which never spoils. The ration starts as `topup`. When a `full`
+  ration runs short, the animals graze for the rest, and end up as well filled as on `topup`.
 - Only animals away from the camp stray. A gathering finds about 60% of the strays and the rest are
   lost, as are any that are still out at calving.
 - Each leg of a migration costs condition, and so does a gathering. From the calving to the end of

@@ -30,14 +30,19 @@ pub fn Store.dine(edit self, edit land: Pasture, wanted: Size, is_camp: Bool) ->
   claim 0 <= result.grazed.greens == old land.greens - land.greens
   claim result.grazed.greens + result.grazed.lichen + result.feed <= wanted
 
-  // They graze what the pasture offers, and only a full ration keeps them from it.
-  claim result.grazed
-    == (old land).offer(if @ration == :full { wanted - result.feed } else { wanted })
+  // They graze what the pasture offers, and only a full ration comes before it.
+  spec in_reach = (old land).offer(wanted)
+  claim if is_camp and @ration == :full {
+    result.feed == min(old @kilograms, wanted)
+      and result.grazed == in_reach.up_to(wanted - result.feed)
+  } else {
+    result.grazed == in_reach
+  }
+
   claim @ration == old @ration
   claim if not is_camp or @ration == :off { result.feed == 0 }
 
   // Whatever the ration, nobody goes hungry while there's grazing within reach.
-  spec in_reach = (old land).offer(wanted)
   claim result.grazed.greens + result.grazed.lichen
     == min(in_reach.greens + in_reach.lichen, wanted - result.feed)
 
@@ -47,7 +52,7 @@ pub fn Store.dine(edit self, edit land: Pasture, wanted: Size, is_camp: Bool) ->
   }
 
   offered = if is_camp { min(@on_offer(), wanted) } else { 0 }
-  grazed = land.graze(if @ration == :full { wanted - offered } else { wanted })
+  grazed = land.graze(wanted, fed: if @ration == :full { offered } else { 0 })
   feed = min(offered, wanted - grazed.greens - grazed.lichen)
   @kilograms -= feed
   Dinner { grazed, feed }

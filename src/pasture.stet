@@ -147,6 +147,12 @@ pub fn Pasture.years_of_rest(self) -> Int {
 
 pub data Meal { greens: Size, lichen: Size }
 
+// The part that animals with only this much room eat. They take the greens first.
+pub fn Meal.up_to(self, room: Size) -> Meal {
+  greens = min(@greens, room)
+  Meal { greens, lichen: min(@lichen, room - greens) }
+}
+
 // What animals that want this much in a week can find here. They take the greens first.
 pub fn Pasture.offer(self, wanted: Size) -> Meal {
   claim 0 <= result.greens <= @greens and 0 <= result.lichen <= @lichen
@@ -177,18 +183,21 @@ fn Pasture.thickness(self) -> Percent { min(@lichen_percent() * 100 / thin_perce
 // as the herd wants to eat, and on a smaller one they crush less in proportion.
 const trampling_mat = 1_000_000
 
-pub fn Pasture.graze(edit self, wanted: Size) -> Meal {
-  claim result == (old self).offer(wanted)
+// Animals that have been `fed` first can dig up as much as ever, but have less room for it.
+pub fn Pasture.graze(edit self, wanted: Size, fed: Size = 0) -> Meal {
+  require fed <= wanted
+  claim result == (old self).offer(wanted).up_to(wanted - fed)
   claim 0 <= result.greens <= old @greens and 0 <= result.lichen <= old @lichen
   claim @greens == old @greens - result.greens
   claim @lichen <= old @lichen - result.lichen
   claim if not @snow.layers.is_empty() { @lichen == old @lichen - result.lichen }
 
-  meal = @offer(wanted)
+  room = wanted - fed
+  meal = @offer(wanted).up_to(room)
   @greens -= meal.greens
   @lichen -= meal.lichen
   if @snow.is_bare() {
-    @lichen -= min(wanted, trampling_mat) * @lichen / trampling_mat
+    @lichen -= min(room, trampling_mat) * @lichen / trampling_mat
   }
 
   meal
