@@ -184,6 +184,18 @@ test "feed holds a herd together on a locked pasture, and keeps it alive" {
   expect fed.herd.condition() > hungry.herd.condition() + 100
 }
 
+test "a full ration holds a herd on a poor pasture, with grass next door" {
+  var game = Game(each(1..4), 1)
+  game.pass_until(:autumn_winter)
+  game = game.settled_on(:highridge)
+  _ = game.obey(:buy(30))
+  _ = game.obey(:feed(:full))
+  for _ in 0..4 { _ = game.pass_week() }
+
+  // Two in a hundred leave each week, however good the camp is.
+  expect game.herd.count_at(:highridge) > game.herd.size() * 87 / 100
+}
+
 // A game in its first winter, with the herd on Pineheath under ice and this much feed in the store.
 fn locked_in(kilograms: Size) -> Game {
   var game = Game(2, 3), store = feed.Store()
