@@ -238,6 +238,13 @@ fn Game.tend_pasture(edit self, index: Int, season: Season, weather: Weather) ->
 const newcomers_appetite = 300
 
 fn Game.appeal(self, land: Pasture, weather: Weather) -> drift.Appeal {
+  // Animals that get all their food from the store don't mind what's on the ground.
+  spec is_ample = @store.kilograms >= @herd.appetite_at(land.place) + newcomers_appetite
+  spec all_feed = Fare { feed: 100, insects: land.insects(@week.season(), weather) }
+  claim if land.place == @camp and @store.ration == :full and is_ample {
+    result == drift.appeal(all_feed, 0, is_camp: true)
+  }
+
   wanted = @herd.appetite_at(land.place) + newcomers_appetite
   is_camp = land.place == @camp
   grazed = land.offer(wanted)
