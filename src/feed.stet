@@ -16,7 +16,7 @@ pub fn Store.new() -> Store { Store {} }
 pub fn Store.add(edit self, kilograms: Size) { @kilograms = totals.add(@kilograms, kilograms) }
 
 // The most that the family would hand out this week.
-pub fn Store.on_offer(self) -> Size {
+fn Store.on_offer(self) -> Size {
   if @ration == :off { 0 } else { @kilograms }
 }
 
@@ -56,4 +56,10 @@ pub fn Store.dine(edit self, edit land: Pasture, wanted: Size, is_camp: Bool) ->
   feed = min(offered, wanted - grazed.greens - grazed.lichen)
   @kilograms -= feed
   Dinner { grazed, feed }
+}
+
+// What `dine` would give, with nothing eaten.
+pub fn Store.preview(self, land: Pasture, wanted: Size, is_camp: Bool) -> Dinner {
+  var store = copy self, ground = copy land
+  store.dine(edit ground, wanted, is_camp)
 }

@@ -247,9 +247,7 @@ fn Game.appeal(self, land: Pasture, weather: Weather) -> drift.Appeal {
 
   wanted = @herd.appetite_at(land.place) + newcomers_appetite
   is_camp = land.place == @camp
-  grazed = land.offer(wanted)
-  missing = wanted - grazed.greens - grazed.lichen
-  dinner = Dinner { grazed, feed: if is_camp { min(@store.on_offer(), missing) } else { 0 } }
+  dinner = @store.preview(land, wanted, is_camp)
   drift.appeal(
     fare(land, dinner, wanted, land.insects(@week.season(), weather)),
     land.lichen,
