@@ -40,6 +40,12 @@ test "next stops while there's still time to buy more feed" {
   expect state.store.kilograms > 0
 }
 
+test "a herd that's taken off feed isn't said to rely on it" {
+  var state = Game(1, 10)
+  expect type_in(edit state, "buy 5; feed full; week").contains("relying on feed")
+  expect not type_in(edit state, "feed off; range").contains("relying on feed")
+}
+
 test "a quiet season runs to its report" {
   var state = Game(1, 10)
   expect type_in(edit state, "next").starts_with("=== Report for the autumn of year 1 ===")
