@@ -46,6 +46,15 @@ test "a herd that's taken off feed isn't said to rely on it" {
   expect not type_in(edit state, "feed off; range").contains("relying on feed")
 }
 
+test "after any move and ration, the warning about feed stands just if the week will use it up" {
+  var state = iced_in(2)
+  expect type_in(edit state, "buy 5; next").contains("relying on feed")
+  orders = "move {each(Place.all).name}; feed {each(feed.Ration.all).name}"
+  is_warned = type_in(edit state, "{orders}; range").contains("relying on feed")
+  _ = type_in(edit state, "week")
+  expect is_warned == (state.store.kilograms == 0)
+}
+
 test "a quiet season runs to its report" {
   var state = Game(1, 10)
   expect type_in(edit state, "next").starts_with("=== Report for the autumn of year 1 ===")
