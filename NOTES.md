@@ -40,5 +40,7 @@
   condition.
 - Feed can be bought until the family owes 8,000 kr. Owing more as winter begins loses the game, and
   so does having no animals. The debt is judged once, before that week's orders.
+- Feed is said to be low when the store holds less than was given last week, and less than the camp
+  would take today.
 - `next` only stops for a trouble that wasn't there when it was typed.
 - Blank lines are ignored, and the end of the input ends the game with no verdict.

@@ -63,3 +63,9 @@ pub fn Store.preview(self, land: Pasture, wanted: Size, is_camp: Bool) -> Dinner
   var store = copy self, ground = copy land
   store.dine(edit ground, wanted, is_camp)
 }
+
+// Whether a camp here would be given more this week than the store holds.
+pub fn Store.runs_short(self, land: Pasture, wanted: Size) -> Bool {
+  ample = Store { ..self, kilograms: wanted }
+  ample.preview(land, wanted, is_camp: true).feed > @kilograms
+}

@@ -21,7 +21,8 @@ fn holds(trouble: Trouble, state: Game) -> Bool {
     :hard_snow => snow.reach(land.snow.effort()) < 50
     :thin_lichen =>
       land.lichen_percent() < pasture.thin_percent and land.offer(appetite).greens < appetite / 2
-    :feed_low => state.store.kilograms < state.fed_last_week
+    :feed_low =>
+      state.store.kilograms < state.fed_last_week and state.store.runs_short(land, appetite)
     :starving => herd.starving() * 10 >= herd.size()
     :scattered => herd.count_at(state.camp) * 2 < herd.size()
     :debt => match state.week.season() {
