@@ -186,6 +186,17 @@ test "the range and a look show each pasture's own lichen and digging effort" {
   }
 }
 
+test "a look doesn't promise a full meal from a mat that's been eaten down" {
+  var state = Game(1, 1)
+  _ = state.obey(:move(:gullcape))
+  while state.pasture(:gullcape).lichen_percent() > 12 { _ = state.pass_week() }
+  expect state.pasture(:gullcape).offer(1000).lichen <= 300
+
+  shown = look(state, :gullcape)
+  expect shown.contains("Digging: easy")
+  expect not shown.contains("can dig up 100%")
+}
+
 test "a snow pit shows the layers that make up the effort" {
   var pack = Snowpack()
   for water in [20, 30, 10] { pack.snowfall(water) }
