@@ -197,6 +197,18 @@ test "a look doesn't promise a full meal from a mat that's been eaten down" {
   expect not shown.contains("can dig up 100%")
 }
 
+test "under snow, a look gives the share of lichen that animals really find" {
+  var state = Game(2, 1)
+  _ = state.obey(:move(each(Place.gullcape, Place.highridge, Place.ravenwood)))
+  while not state.is_over() {
+    _ = state.pass_week()
+    for land in state.pastures {
+      if land.snow.is_bare() or land.greens > 0 { continue }
+      expect look(state, land.place).contains("can dig up {land.offer(100).lichen}% ")
+    }
+  }
+}
+
 test "a snow pit shows the layers that make up the effort" {
   var pack = Snowpack()
   for water in [20, 30, 10] { pack.snowfall(water) }
