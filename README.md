@@ -34,7 +34,7 @@ It ends with the snow that the herd is standing on:
       crust                    2.0 cm      80
       packed snow (7 layers)  12.4 cm      62
       ground ice               3.1 cm     930
-    Digging: LOCKED (1073). An animal can dig up 0% of what it needs.
+    Digging: LOCKED (1073). An animal can dig up 0% of the lichen that it needs.
 
 ## What's proved
 - **Digging.** A pasture's effort is the sum over the layers lying on it. That effort limits what

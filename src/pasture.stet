@@ -179,6 +179,13 @@ pub fn Pasture.offer(self, wanted: Size) -> Meal {
 // The share of a mouthful that the mat still gives.
 fn Pasture.thickness(self) -> Percent { min(@lichen_percent() * 100 / thin_percent, 100) }
 
+// The share of the lichen that it needs that an animal gets, through this snow and from this mat.
+pub fn Pasture.lichen_share(self) -> Percent {
+  claim if @greens == 0 { result == @offer(100).lichen }
+
+  snow.reach(@snow.effort()) * @thickness() / 100
+}
+
 // Lichen is brittle with no snow on it. On a mat of this many kilograms, hooves would crush as much
 // as the herd wants to eat, and on a smaller one they crush less in proportion.
 const trampling_mat = 1_000_000

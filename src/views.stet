@@ -129,7 +129,7 @@ pub fn look(state: Game, place: Place) -> Text {
     "{places.describe(place)}",
     "It borders {place.neighbors().map(other => other.title).join(", ")}.",
     lichen(land),
-    snow_pit(land.snow),
+    snow_cover(land),
   ].join("\n")
 }
 
@@ -139,10 +139,14 @@ fn lichen(land: Pasture) -> Text {
   "Lichen: {tonnes(land.lichen)}, {land.lichen_percent()}% of a full mat. {state}."
 }
 
+fn snow_cover(land: Pasture) -> Text {
+  if land.snow.is_bare() { return "The ground is bare of snow." }
+
+  "{snow_pit(land.snow)} An animal can dig up {land.lichen_share()}% of the lichen that it needs."
+}
+
 // The layers from the top down. Neighboring layers of one kind share a row.
 fn snow_pit(pack: Snowpack) -> Text {
-  if pack.is_bare() { return "The ground is bare of snow." }
-
   var rows: List<List<Text>> = [["  Snow, from the top", "Depth", "Effort"]]
   top_down = pack.layers.reversed()
   for run in top_down.chunks_by(layer => layer.kind) {
@@ -154,8 +158,7 @@ fn snow_pit(pack: Snowpack) -> Text {
     ])
   }
 
-  unicode.format_table(rows, [:left, :right, :right])
-    + "Digging: {digging(pack)}. An animal can dig up {snow.reach(pack.effort())}% of what it needs."
+  unicode.format_table(rows, [:left, :right, :right]) + "Digging: {digging(pack)}."
 }
 
 expect [0, 950, 2000, 9999, 12_900].map(tonnes) == ["0 t", "0.9 t", "2 t", "9.9 t", "12 t"]
@@ -219,6 +222,6 @@ test "a snow pit shows the layers that make up the effort" {
     "  crust                    2.0 cm      80",
     "  packed snow (2 layers)  19.2 cm      96",
     "  ground ice               1.5 cm     450",
-    "Digging: hard (626). An animal can dig up 63% of what it needs.",
+    "Digging: hard (626).",
   ]
 }
