@@ -108,6 +108,7 @@ pub fn Animal.mate(edit self, served: Percent, edit rng: random.Rng) {
 pub fn Animal.calve(edit self, edit rng: random.Rng) -> Animal? {
   claim not @is_pregnant
   claim if result is some(calf) { (old self).is_pregnant and calf.age == 0 and calf.at == @at }
+  claim (result is not none) == (@condition < old @condition)
 
   if not @is_pregnant { return none }
   @is_pregnant = false

@@ -116,6 +116,12 @@ pub fn Herd.rut(edit self, edit rng: random.Rng) {
   for edit each in @animals { each.mate(served, edit rng) }
 }
 
+// How many of the first `count` animals have lost condition.
+spec fn mothers(before: [Animal], after: [Animal], count: Int) -> Int {
+  range_list(0, count)
+    .count(at => (after.get(at)?.condition else 0) < (before.get(at)?.condition else 0))
+}
+
 // Last year's calves grow up, and this year's are born. Strays that nobody fetched are gone for
 // good.
 pub fn Herd.calve(edit self, edit rng: random.Rng) {
@@ -123,9 +129,13 @@ pub fn Herd.calve(edit self, edit rng: random.Rng) {
   claim 0 <= @book.born - old @book.born <= (old @animals).count(each => each.is_pregnant)
   claim @strays.is_empty()
 
+  // Every cow that a birth has worn down has her calf in the book.
+  claim @book.born - old @book.born == mothers(old @animals, @animals, (old @animals).size)
+
   var calves = List<Animal>()
   for index in 0..@animals.size {
     invariant calves.size <= (old @animals)[..index].count(each => each.is_pregnant)
+    invariant calves.size == mothers(old @animals, @animals, index)
 
     edit each = @animals[index]
     each.age += 1

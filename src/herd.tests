@@ -67,6 +67,13 @@ test "calves need bulls, a fat autumn and a bearable winter" {
   expect calves_born(20, 850, 200) == 0
 }
 
+test "each cow that gives birth adds one calf to the herd and to the book" {
+  var herd = herd_of([(100, Animal { ..cow, is_pregnant: true })]), rng = random.new(1)
+  herd.calve(edit rng)
+  worn = herd.animals.count(each => each.condition == 750)
+  expect 90 < worn < 100 and herd.book.born == worn and herd.count(:calf) == worn
+}
+
 test "driving is hard on newborn calves" {
   var herd = herd_of([(1, cow), (1, calf)])
   herd.drive(:pineheath, :lakemoor, after_calving)
