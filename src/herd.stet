@@ -193,9 +193,16 @@ fn strain(each: Animal, week: Week) -> Int {
   if each.kind() == :calf and week.follows_calving() { newborn_strain } else { 1 }
 }
 
-// Drives the animals on one pasture to another. The rest stay where they are.
+// The animals on one pasture are now on another, and the rest are where they were.
+pub spec fn driven(before: [Animal], after: [Animal], from: Place, to: Place) -> Bool {
+  after.size == before.size and every index in 0..before.size {
+    after[index].at == if before[index].at == from { to } else { before[index].at }
+  }
+}
+
 pub fn Herd.drive(edit self, from: Place, to: Place, week: Week) {
   claim @book == old @book
+  claim driven(old @animals, @animals, from, to)
 
   for edit each in @animals {
     if each.at != from { continue }

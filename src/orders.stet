@@ -61,6 +61,13 @@ pub fn Game.obey(edit self, order: Order) -> Outcome {
     }
   }
 
+  // The camp and the ration are what the player last made them.
+  claim @camp == if order is :move(place) { place } else { old @camp }
+  claim @store.ration == if order is :feed(ration) { ration } else { old @store.ration }
+  claim if succeeds and order is :move(place) {
+    herd.driven(old @herd.animals, @herd.animals, old @camp, place)
+  }
+
   // No order ends the game, unless it sells the last animal.
   claim @ending() == (old self).ending() or @herd.size() == 0 or (old @herd).size() == 0
 

@@ -70,6 +70,12 @@ pub fn answer(edit state: Game, line: Str) -> Reply {
     identical(state, old state) and not result.is_last
   }
 
+  // An order is given once, just as it was read, and no other line gives one.
+  claim before Game.obey(_, order) { command.parse(line) returns wish and wish == :order(order) }
+  claim if command.parse(line) returns wish and wish is :order(_) {
+    Game.obey.calls.size == 1 and state.week == old state.week
+  }
+
   // Whatever is typed, lichen comes back no faster than the weeks pass.
   claim regrew_slowly(old state, state)
 
