@@ -96,6 +96,12 @@ spec fn grew_slowly(before: Pasture, after: Pasture, season: Season) -> Bool {
   after.place == before.place and after.lichen <= before.lichen + most_growth(before.place, season)
 }
 
+// A mat that's left alone loses nothing, and in a growing season gains until it's nine tenths full.
+spec fn rested(before: Pasture, after: Pasture, season: Season) -> Bool {
+  has_room = before.lichen * 10 <= pasture.full_mat(before.place) * 9
+  after.lichen >= before.lichen + if calendar.grows_lichen(season) and has_room { 1 } else { 0 }
+}
+
 // The snow has had this weather once, and nothing else has touched it.
 spec fn weathered(before: Pasture, after: Pasture, weather: Weather) -> Bool {
   after.snow.layers == pasture.after_weather(before.snow.layers, before.place, weather)
@@ -116,6 +122,11 @@ pub fn Game.pass_week(edit self) -> Review? {
 
   claim every index in 0..@pastures.size {
     weathered((old @pastures)[index], @pastures[index], Weather.of(@seed, old @week))
+  }
+
+  claim every index in 0..@pastures.size {
+    (old @herd).is_on((old @pastures)[index].place)
+      or rested((old @pastures)[index], @pastures[index], (old @week).season())
   }
 
   claim @store.kilograms == old @store.kilograms - @fed_last_week
@@ -148,6 +159,13 @@ pub fn Game.pass_week(edit self) -> Review? {
         and weathered((old @pastures)[done], @pastures[done], weather)
     }
 
+    invariant every done in 0..index {
+      (old @herd).is_on((old @pastures)[done].place)
+        or rested((old @pastures)[done], @pastures[done], week.season())
+    }
+
+    invariant @herd.animals.size == (old @herd.animals).size
+      and every at in 0..@herd.animals.size { @herd.animals[at].at == (old @herd.animals)[at].at }
     invariant every later in index..@pastures.size { @pastures[later] == (old @pastures)[later] }
     invariant @store.kilograms == old @store.kilograms - @fed_last_week
 
@@ -194,6 +212,7 @@ fn Game.tend_pasture(edit self, index: Int, season: Season, weather: Weather) ->
     <= before.lichen + most_growth(before.place, season) - @pastures[index].lichen
   claim result.feed == old @store.kilograms - @store.kilograms
   claim before.place == @camp or result.feed == 0
+  claim (old @herd).is_on(before.place) or rested(before, @pastures[index], season)
 
   // This pasture's snow, with the week's weather on it, limits what they dig up.
   spec appetite = (old @herd).appetite_at(before.place)

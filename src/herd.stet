@@ -51,6 +51,10 @@ pub fn Herd.count(self, kind: Kind) -> Int { @animals.count(each => each.kind() 
 
 pub fn Herd.count_at(self, place: Place) -> Int { @animals.count(each => each.at == place) }
 
+pub spec fn Herd.is_on(self, place: Place) -> Bool {
+  any each in @animals { each.at == place }
+}
+
 pub fn Herd.starving(self) -> Int { @animals.count(each => each.condition < animal.starving) }
 
 // The animals' mean condition, or 0 if there are none left.
