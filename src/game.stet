@@ -131,6 +131,9 @@ pub fn Game.pass_week(edit self) -> Review? {
 
   claim @store.kilograms == old @store.kilograms - @fed_last_week
 
+  // An animal gets no meal but the one that's taken from its pasture and the store.
+  claim never uses Animal.live_on except [Game.tend_pasture]
+
   // The family's living is paid for with each report. A debt past the limit loses the herd to the
   // trader as winter begins, and nothing else does.
   claim @crowns == old @crowns - if result is none { 0 } else { living_cost }

@@ -239,6 +239,32 @@ test "a herd that's spread over the range pays for the digging on each animal's 
   }
 }
 
+test "once an animal has eaten, the rest of the week leaves its condition alone" {
+  // Each has its own age, to be known by, and none is in calf.
+  animals = List.filled_by(90, age => Animal {
+    is_female: age % 2 == 0,
+    age,
+    condition: 600,
+    at: Place.all[age % 9],
+  })
+
+  var game = Game(2, 1)
+  while not game.is_over() {
+    week = game.week
+    game.herd = Herd(animals)
+    var fed = copy game
+    for index in 0..9 {
+      _ = fed.tend_pasture(index, week.season(), Weather.of(2, week))
+    }
+
+    _ = game.pass_week()
+    for each in game.herd.animals {
+      age = if week.is_calving() { each.age - 1 } else { each.age }
+      expect each.condition == fed.herd.animals[age].condition
+    }
+  }
+}
+
 test "the smallest and the largest seed and length can be played" {
   var game = Game(each(Int.min_value(), Int.max_value()), Int.max_value())
   game.pass_until(:summer)
