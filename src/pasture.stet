@@ -176,6 +176,15 @@ pub fn Pasture.offer(self, wanted: Size) -> Meal {
   Meal { greens, lichen }
 }
 
+// However thin the mat is, the snow counts only by its effort, and more effort never finds more.
+pub proof fn harder_snow_never_gives_a_larger_meal(softer: Pasture, harder: Pasture, wanted: Size) {
+  require softer.place == harder.place
+  require softer.lichen == harder.lichen, softer.greens == harder.greens
+  require softer.snow.effort() <= harder.snow.effort()
+  claim harder.offer(wanted).greens <= softer.offer(wanted).greens
+  claim harder.offer(wanted).lichen <= softer.offer(wanted).lichen
+}
+
 // The share of a mouthful that the mat still gives.
 fn Pasture.thickness(self) -> Percent { min(@lichen_percent() * 100 / thin_percent, 100) }
 
