@@ -49,6 +49,14 @@ test "the herd leaves the mire when the insects rise" {
   expect game.herd.count_at(:cloudmire) < game.herd.size() * 2 / 3
 }
 
+test "of two meadows, the herd drifts to the one with fewer insects" {
+  var game = Game(each(1..4), 1)
+  game.pass_until(:summer)
+  game = Game { ..game.settled_on(:sunslope), camp: :gullcape }
+  _ = game.pass_week()
+  expect game.herd.count_at(:whitefell) > 5 * game.herd.count_at(:cloudmire)
+}
+
 test "the herd leaves a locked pasture for one where it can dig" {
   var game = Game(each(1..4), 3)
   while game.pasture(:lakemoor).snow.effort() < snow.locked_effort { _ = game.pass_week() }
