@@ -46,22 +46,25 @@ It ends with the snow that the herd is standing on:
   harder.
 - **Food.** A meal is no more than the pasture and the feed store hold, and is taken out of them.
   The animals on a pasture live on their share of that meal and no more, and only those at the camp
-  get feed. On a thick enough mat, they can get all that the snow lets them reach.
+  get feed. On a thick enough mat, they get all that the snow lets them reach until they're full,
+  whatever the ration.
 - **Lichen.** No order changes a pasture. Whatever is typed, a mat gains at most 0.2% of its best
   for each week that passes, and nothing outside the four growing seasons. In those seasons, each
-  week's growth does add to a mat that's under 90%.
+  week does add to a mat that's under 90% and has no animals on it.
 - **The head count** always equals the last report's, plus births and strays found, less sales,
   deaths and strays lost. Each report's figures lead from the previous count to the new one. A sale
-  is booked for the number ordered, and births are booked only at the calving.
-- **Orders.** An order is obeyed unless one of the game's reasons for refusing it applies. The
-  answer to a refused order, a line that isn't understood or a look at the range changes nothing.
+  is booked for the number ordered. Births are booked only at the calving, one for each cow that
+  gives birth.
+- **Orders.** An order is obeyed, once, unless one of the game's reasons for refusing it applies. A
+  move takes the camp and the animals at it, and a ration is set as ordered. The answer to a refused
+  order, a line that isn't understood or a look at the range changes nothing.
 - **Debt.** The trader takes the herd just when the family owes over 8,000 kr as winter begins.
 - **Crashes.** Reading a command never crashes. The game's own arithmetic and indexes are safe,
   apart from the totals that are checked at run time.
 
 ## Where the proofs stop
-- Digging and meals are followed as far as each animal's condition once it has eaten. That the rest
-  of the week gives it nothing more is only tested.
+- Digging and meals are followed as far as each animal's condition once it has eaten, and the week
+  has no other route to a meal. That the rest of the week leaves its condition alone is only tested.
 - The proofs take the week's weather, the calendar and the tables of snow, pastures and animals as
   given. Those are tested, or are the game's own choices.
 - They start from the command that a line was read as, and end at the figures that are to be
@@ -76,9 +79,9 @@ Passing either would stop the game, but no game is played for that long.
 - That lichen comes back in the years of rest that a report gives.
 - Drifting, the cost of journeys and gatherings, the chances of births, deaths and strays, which
   cause a loss is put down to, prices and the verdict.
-- Which command a line is read as, that an accepted move or ration takes effect, and that blank
-  lines are ignored.
-- The printed text, including each pasture's effort and that the head count adds up.
+- Which command a line is read as, how far `next` and `week` play, and that blank lines are ignored.
+- The printed text, including the warnings, each pasture's effort, the share of lichen that a look
+  gives, and that the head count adds up.
 - That the libraries which read lines and lay out tables don't crash, even on a 10 MB line or on
   bytes that aren't text.
 - The balance. Over a hundred seeds, a simple careful herder wins more often than not. Over ten,

@@ -95,7 +95,7 @@ const seeds = 10
 
 fn Herder.games(self) -> List<Game> { List.filled_by(seeds, seed => @play(seed)) }
 
-// This herder wins about 58% of games, so ten seeds are too few to tell.
+// This herder wins about 69% of games, so ten seeds are too few to tell.
 test "a careful herder wins more games than not" {
   set_time_limit(120s)
   expect List.filled_by(100, seed => Herder {}.play(seed)).count(is_won) > 50
