@@ -1,17 +1,7 @@
 # Notes
 
 ## Open questions about the spec
-- How long is a generation, and when has the range lasted? The spec doesn't say. A game is ten years
-  unless the player asks for another length, and README.md lists what has to be handed over.
-- Should a ruined pasture lose the game? Each pair of winter pastures is judged together, and the
-  other five aren't judged. So "The range will last" can follow a report that Highridge needs 5 years
-  of rest, or Cloudmire 13. The alternative is a least mat for every pasture.
-- Should every game have ice? A storm can melt thin snow away instead of icing it. Both usual
-  pastures lock in about one winter in four, and in about 3% of ten-year games they never do. The
-  alternative is to hold a storm back until there's enough snow.
-- Should strays go hungry? They're off the range, so they eat nothing there and come back in the
-  condition that they left in, even after an icy winter.
-- Should a game be saved? The spec doesn't ask for it, so the program touches no files.
+None.
 
 ## Rules that must always hold
 1. How hard my reindeer have to dig depends only on the snow layers lying on their own pasture.
@@ -21,12 +11,15 @@
 4. Grazed lichen comes back only by slow growth. Nothing that I do brings it back sooner.
 5. Births, sales, deaths and strays explain every change in my head count.
 6. An order that's refused costs me nothing, and nothing that I type crashes the game.
+7. I win just when I reach the handover with all five goals met, so never with a ruined pasture.
+8. The goals, the season's report and the ending agree on which pastures are ruined.
 
 ## Other rules that a player would notice
+- A generation is ten years, unless the player asks for another length.
 - A year has 52 weeks and starts in autumn. Orders take no time, and each week the pastures get their
   weather, grow and are grazed before the animals drift. The rut or the calving comes after that.
 - The weather depends only on the seed. In years 1 to 3, 4 to 6 and so on, at least one winter has a
-  warm storm.
+  warm storm. A game may still pass without both usual pastures locking.
 - Snow lies as powder, and is packed by the next fall unless a crust covers it. A thaw melts from the
   top and leaves slush, which freezes to a crust. Rain pools on the ground, and freezes to ice. The
   lightest snowfall leaves 1 cm of powder, even on a pasture that keeps little of its snow.
@@ -35,10 +28,18 @@
 - Animals eat greens before lichen, and only greens fatten them. A mat under 40% doesn't fill them.
 - Where there's no snow, grazing animals also trample lichen.
 - A pasture needs rest when its mat is under 55%. The years given assume that nothing grazes it.
+- A pasture is ruined while the whole percent that `range` shows is under 40, and no longer once it
+  has grown back to 40. A report puts `(ruined)` after its years of rest.
+- Wherever the goals are shown, the row above Purse names the thinnest mat. Of pastures that show the
+  same percent, it names the first in the order of `range`.
+- At a handover, each ruined pasture gets a line with the report's years of rest, in the order of
+  `range`, after any line about the reserves and before any about debts. The other endings have none.
+- Ruin doesn't end a game early or stop `next`. The warning that the camp's lichen is too thin to fill
+  the animals is a trouble like any other, and does stop it.
 - Only animals at the camp get feed, which never spoils. The ration starts as `topup`. When a `full`
   ration runs short, the animals graze for the rest, and end up as well filled as on `topup`.
 - Only animals away from the camp stray. A gathering finds about 60% of the strays and the rest are
-  lost, as are any that are still out at calving.
+  lost, as are any that are still out at calving. Strays come back in the condition that they left in.
 - Each leg of a migration costs condition, and a gathering costs the same from any distance. From the
   calving to the end of spring, both cost calves eight times as much. The herd can be gathered once a
   week, even in debt.
