@@ -52,6 +52,16 @@ test "a thin mat gives less" {
   expect grazed_to(:pineheath, 0).offer(1000).lichen == 0
 }
 
+test "a mat is ruined a kilogram under 40%, and not once it has grown back" {
+  whole = grazed_to(each(Place.all), 40)
+  expect not whole.is_ruined()
+
+  var pasture = Pasture { ..whole, lichen: whole.lichen - 1 }
+  expect pasture.lichen_percent() == 39 and pasture.is_ruined()
+  pasture.grow(:summer)
+  expect pasture.lichen_percent() == 40 and not pasture.is_ruined()
+}
+
 test "a huge herd eats what's there and no more" {
   var pasture = after(:ravenwood, [snowfall])
   expect pasture.graze(10_000_000).lichen == full_mat(:ravenwood) * 60 / 100

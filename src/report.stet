@@ -3,6 +3,7 @@ import unicode
 import ./calendar { Season, Week }
 import ./game { Game, Review }
 import ./herd { Book }
+import ./pasture { Pasture }
 import ./views
 import ./weather
 
@@ -79,8 +80,12 @@ fn rest_needs(state: Game) -> List<Text> {
     state.pastures.filter(land => land.years_of_rest() > 0).sorted_by(land => -land.years_of_rest())
   if worn.is_empty() { return ["no pasture"] }
 
-  needs = worn.map(land => "{land.place.title} {views.years(land.years_of_rest())}")
-  needs.chunks(3).map(line => line.join(", "))
+  worn.map(rest_need).chunks(3).map(line => line.join(", "))
+}
+
+fn rest_need(land: Pasture) -> Text {
+  mark = if land.is_ruined() { " (ruined)" } else { "" }
+  "{land.place.title} {views.years(land.years_of_rest())}{mark}"
 }
 
 // What a herder's season is for.

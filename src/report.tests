@@ -45,7 +45,7 @@ test "a report names the pastures that need rest, the worst first" {
   expect rest > 2 and row(report, "Needs rest").starts_with("Ravenwood {rest} years")
 }
 
-test "a report lists every pasture under 55%, and no other" {
+test "a report lists every pasture under 55% and no other, and marks those under 40% as ruined" {
   var state = Game(1, 3), most_listed = 0
   for place in [Place.gullcape, :whitefell, :highridge, :cloudmire, :ravenwood, :highridge] {
     _ = state.obey(:gather)
@@ -56,6 +56,9 @@ test "a report lists every pasture under 55%, and no other" {
       is_worn = land.lichen * 100 < land.place.lichen * 1000 * 55
       expect needs.contains(land.place.title) == is_worn
       expect needs.contains("{land.place.title} {land.years_of_rest()} year") == is_worn
+
+      is_ruined = land.lichen * 100 < land.place.lichen * 1000 * 40
+      expect needs.contains("{land.place.title} {land.years_of_rest()} years (ruined)") == is_ruined
     }
 
     most_listed = max(most_listed, Place.all.count(each => needs.contains(each.title)))
