@@ -101,7 +101,7 @@ test "a careful herder wins more games than not" {
   expect List.filled_by(100, seed => Herder {}.play(seed)).count(is_won) > 50
 }
 
-test "the epilogue says that the game is won just when all four goals are met at the handover" {
+test "the epilogue says that the game is won just when all five goals are met at the handover" {
   games = Herder {}.games() + Herder { cows: 300 }.games()
   for state in games {
     ending = state.ending() else panic("the game is over")
@@ -110,6 +110,7 @@ test "the epilogue says that the game is won just when all four goals are met at
       and state.crowns >= 0
       and state.pasture(:pineheath).lichen + state.pasture(:lakemoor).lichen >= 990_000
       and state.pasture(:ravenwood).lichen + state.pasture(:highridge).lichen >= 176_000
+      and state.pastures.all(land => land.lichen >= land.place.lichen * 400)
     expect epilogue(state, ending).ends_with(if has_won { "You win." } else { "You lose." })
   }
 
