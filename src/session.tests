@@ -239,6 +239,39 @@ test "the other two endings show the thinnest mat, but have no lines about ruin"
   expect shown.ends_with("{last_words}\nYou lose.") and not shown.contains("is ruined")
 }
 
+// Each pasture's name and percent, as `range` prints them.
+fn printed_mats(state: Game) -> List<(Text, Int)> {
+  range = views.range(state)
+  range.lines()[1..].map(row => {
+    name = row[2..].cut(' ').0
+    percent = row.cut('%').0.words().last()?.to_int() else panic("a percent")
+    ("{name}", percent)
+  })
+}
+
+test "week by week, the goals, the report and the ending agree with the mats that range shows" {
+  var state = Game(each(1..4), 1)
+  _ = type_in(edit state, "gather; sell 90 calves; move {each(Place.all).name}")
+  while not state.is_over() {
+    shown = type_in(edit state, "week")
+    mats = printed_mats(state)
+    var thinnest = mats[0]
+    for (name, percent) in mats {
+      if percent < thinnest.1 { thinnest = (name, percent) }
+      expect shown.contains("{name} is ruined") == (percent < 40 and shown.contains("takes over"))
+      if shown.cut_text("Needs rest").1 is some(rest) {
+        needs = rest.cut_text("\n\n").0.replace("\n", ",")
+        is_marked = needs.split(',').any(need => need.contains(name) and need.ends_with("(ruined)"))
+        expect is_marked == (percent < 40)
+      }
+    }
+
+    mark = if thinnest.1 < 40 { " SHORT" } else { "" }
+    goals = if state.is_over() { shown } else { type_in(edit state, "goals") }
+    expect goal_rows(goals)[3] == "Thinnest mat ({thinnest.0}) 40% {thinnest.1}%{mark}"
+  }
+}
+
 test "an order that would bankrupt the family is followed by a warning" {
   var state = Game(1, 10)
   expect not type_in(edit state, "buy 58").contains("the trader will take the herd")
