@@ -78,6 +78,8 @@ pub type Ending = no_herd | bankrupt | handover
 
 pub fn Game.ending(self) -> Ending? {
   claim (result == Ending.bankrupt) == (@is_bankrupt and @herd.animals.size > 0)
+  claim (result == Ending.handover)
+    == (@week.number >= @years * 52 and not @is_bankrupt and @herd.animals.size > 0)
 
   if @herd.size() == 0 { return :no_herd }
   if @is_bankrupt { return :bankrupt }

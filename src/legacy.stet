@@ -3,6 +3,7 @@ import unicode
 import ./game { Game }
 import ./pasture { Pasture }
 import ./places { Place }
+import ./snow
 import ./views
 
 // `least` is in the unit that `measure` gives.
@@ -24,7 +25,12 @@ pub fn Goal.measure(self, state: Game) -> Int {
   }
 }
 
-pub fn Goal.is_met(self, state: Game) -> Bool { @measure(state) >= @least }
+pub fn Goal.is_met(self, state: Game) -> Bool {
+  // The goals judge ruin as a report and the handover do.
+  claim if self == :thinnest_mat { result == not state.pastures.any(land => land.is_ruined()) }
+
+  @measure(state) >= @least
+}
 
 // Two pastures' lichen, as a percentage of their full mats together.
 fn lichen_percent(state: Game, first: Place, second: Place) -> Int {
@@ -32,12 +38,37 @@ fn lichen_percent(state: Game, first: Place, second: Place) -> Int {
   lichen * 100 / (pasture.full_mat(first) + pasture.full_mat(second))
 }
 
-// Of pastures that show the same whole percent, this is the first.
 fn thinnest(state: Game) -> read Pasture {
+  claim never panics
+  claim result == state.pasture(result.place)
+  claim every land in state.pastures { result.lichen_percent() <= land.lichen_percent() }
+
+  // Of pastures that show the same whole percent, it's the first.
+  claim every earlier in 0..Int(result.place) {
+    result.lichen_percent() < state.pastures[earlier].lichen_percent()
+  }
+
   state.pastures.min_by(land => land.lichen_percent()) else panic("the range has nine pastures")
 }
 
+spec fn is_healthy_pair(first: Pasture, second: Pasture) -> Bool {
+  full = pasture.full_mat(first.place) + pasture.full_mat(second.place)
+  (first.lichen + second.lichen) * 100 >= full * 55
+}
+
 pub fn is_won(state: Game) -> Bool {
+  spec meets_goals = state.herd.count(:cow) >= 180
+    and is_healthy_pair(state.pasture(:pineheath), state.pasture(:lakemoor))
+    and is_healthy_pair(state.pasture(:ravenwood), state.pasture(:highridge))
+    and not state.pastures.any(land => land.is_ruined())
+    and state.crowns >= 0
+  claim result == (state.ending() == game.Ending.handover and meets_goals)
+
+  // A winner hands on no mat that's too thin to fill an animal: only the snow limits what it gives.
+  claim if result {
+    every land in state.pastures { land.lichen_share() == snow.reach(land.snow.effort()) }
+  }
+
   state.ending() == game.Ending.handover and Goal.all.all(goal => goal.is_met(state))
 }
 
@@ -70,6 +101,8 @@ fn amount(goal: Goal, value: Int) -> Text {
 }
 
 pub fn epilogue(state: Game, ending: game.Ending) -> Text {
+  claim result.ends_with(if is_won(state) { "You win." } else { "You lose." })
+
   story: Text = match ending {
     :no_herd => "The last of your reindeer is gone, and there's nothing to hand on."
     :bankrupt =>

@@ -40,7 +40,11 @@ pub fn Pasture.new(place: Place) -> Pasture {
 
 pub fn Pasture.lichen_percent(self) -> Int { @lichen * 100 / full_mat(@place) }
 
-pub fn Pasture.is_ruined(self) -> Bool { @lichen_percent() < thin_percent }
+pub fn Pasture.is_ruined(self) -> Bool {
+  claim result == (@lichen * 100 < full_mat(@place) * 40)
+
+  @lichen_percent() < thin_percent
+}
 
 // Millimeters of snow water that melt in a week, for each degree above freezing.
 const melt_per_degree = 9
