@@ -2,8 +2,9 @@
 
 A herding game for the terminal. Move a reindeer herd around nine pastures, and save the
 slow-growing lichen for the winters when ice locks the usual ones. In ten years your daughter takes
-over. You win if she gets 180 cows, no debt, and at least 55% of a full lichen mat both on the usual
-winter pastures and on the two reserves.
+over. You win if she gets 180 cows, no debt, at least 55% of a full lichen mat both on the usual
+winter pastures and on the two reserves, and no ruined pasture. A pasture is ruined while its mat is
+under 40%, which is too thin to fill an animal.
 
     stet build
     tmp/main                        # a new game
@@ -59,6 +60,11 @@ It ends with the snow that the herd is standing on:
   move takes the camp and the animals at it, and a ration is set as ordered. The answer to a refused
   order, a line that isn't understood or a look at the range changes nothing.
 - **Debt.** The trader takes the herd just when the family owes over 8,000 kr as winter begins.
+- **The verdict.** The ending says "You win." just when you reach the handover with all five goals
+  met, so never with a ruined pasture, and otherwise "You lose." You reach the handover once the
+  years are up, if you have animals left and the trader hasn't taken them.
+- **Ruin.** A pasture is ruined just when its mat is under 40%, and the goal for the thinnest mat is
+  missed just when a pasture is ruined. The thinnest mat is the first with the lowest whole percent.
 - **Crashes.** Reading a command never crashes. The game's own arithmetic and indexes are safe,
   apart from the totals that are checked at run time.
 
@@ -68,7 +74,7 @@ It ends with the snow that the herd is standing on:
 - The proofs take the week's weather, the calendar and the tables of snow, pastures and animals as
   given. Those are tested, or are the game's own choices.
 - They start from the command that a line was read as, and end at the figures that are to be
-  printed.
+  printed. Of the game's words, only the verdict's are proved.
 
 ## What's checked at run time
 The purse has room for ten trillion crowns, and the counts of weeks, animals and kilograms for 2^56.
@@ -78,7 +84,9 @@ Passing either would stop the game, but no game is played for that long.
 - The weather that a seed brings, and that the snow is gone by the end of summer.
 - That lichen comes back in the years of rest that a report gives.
 - Drifting, the cost of journeys and gatherings, the chances of births, deaths and strays, which
-  cause a loss is put down to, prices and the verdict.
+  cause a loss is put down to, and prices.
+- That the printed goals, the season's report and the ending agree with `range` on which pastures
+  are ruined, and that the ending is shown when the game is over.
 - Which command a line is read as, how far `next` and `week` play, and that blank lines are ignored.
 - The printed text, including the warnings, each pasture's effort, the share of lichen that a look
   gives, and that the head count adds up.
