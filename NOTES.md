@@ -13,6 +13,10 @@ None.
 6. An order that's refused costs me nothing, and nothing that I type crashes the game.
 7. I win just when I reach the handover with all five goals met, so never with a ruined pasture.
 8. The goals, the season's report and the ending agree on which pastures are ruined.
+9. A game played by plans and `year` is the very game that I'd get by typing the same orders in the
+   same weeks.
+10. A season's plan is given at most once a year, however often play stops.
+11. Making, listing or skipping a plan costs nothing.
 
 ## Other rules that a player would notice
 - A generation is ten years, unless the player asks for another length.
@@ -53,5 +57,27 @@ None.
   so does having no animals. The debt is judged once, before that week's orders.
 - Feed is said to be low when the store holds less than was given last week, and less than the camp
   would take today.
-- `next` only stops for a trouble that wasn't there when it was typed.
+- `keep`, `stock` and `move A or B` are answered or refused like the sale, purchase or move that they
+  come to. With N or fewer, `keep` only says that there's nothing to sell, even with no buyer or
+  gathering. `stock` counts the store to the kilogram. For both, N may be 0.
+- `move A or B` goes by the whole percent and the LOCKED that `range` shows. It leaves out a LOCKED
+  pasture unless both are, and a tie goes to A.
+- A plan names its season in full, and holds any orders, short forms too, but no other command. If any
+  part isn't understood, the old plan stays.
+- Making or removing a plan lists them all, from autumn on, with names in full and kinds in the plural.
+- A plan is due in its season's first week, even if it's made in that week, and the overview then ends
+  with it. Once it's given, cut short or skipped, that season has none due until next year, even if
+  it's replaced. A `skip` with nothing due changes nothing.
+- A due plan is given when `next`, `week` or `year` is about to play the week. Each order is judged as
+  things then stand, and prints `Plan: ORDER` and its usual answer.
+- Being already there, already gathered, or having nothing to sell or buy doesn't interrupt a plan. Any
+  other refusal drops the rest of it, and play stops before the week. Play also stops there if the last
+  order leaves a trouble that wasn't there before the first.
+- An order that sells the last animal ends the game at once, even in the middle of a plan.
+- Once the weeks are passing, `next` only stops for a trouble that wasn't there before the first of
+  them, after any plan was given.
+- `year` is `next` repeated to the end of autumn-summer, so what's new is judged afresh each season. It
+  prints every report, but an overview only where it stops. It also stops after a report, before the
+  new season's plan, if the season's last week left a new trouble. The year's last report has no line
+  about trouble.
 - Blank lines are ignored, and the end of the input ends the game with no verdict.
