@@ -21,3 +21,24 @@ test "a sale needs an amount and a kind" {
   words = each("0 cows", "-3 cows", "1.5 cows", "99999999999999999999 cows", "3 dogs", "3", "")
   expect parse("sell {words}") fails Unclear { .. }
 }
+
+expect parse("m p OR Lake") == :order(:move_either(:pineheath, :lakemoor))
+expect parse("keep 0 calf") == :order(:keep(0, :calf))
+expect parse("stock 5") == :order(:stock(5))
+
+test "a target is a whole number from 0 up, and a choice is between two pastures" {
+  line = each(
+    "keep -1 cows",
+    "keep 3",
+    "keep 3 dogs",
+    "keep",
+    "stock -1",
+    "stock 1.5",
+    "stock",
+    "move p or",
+    "move p l",
+    "move p or x",
+    "move p or l or r",
+  )
+  expect parse(line) fails Unclear { .. }
+}

@@ -3,11 +3,24 @@ part of game
 
 pub type Amount = Int where it >= 1
 
-pub type Order = move(Place) | gather | sell(Amount, Kind) | buy(Amount) | feed(Ration)
+// The animals to be left with, or the tonnes to have in store.
+pub type Target = Int where it >= 0
+
+pub type Order =
+  | move(Place)
+  | move_either(Place, Place)
+  | gather
+  | sell(Amount, Kind)
+  | keep(Target, Kind)
+  | buy(Amount)
+  | stock(Target)
+  | feed(Ration)
 
 pub type Refusal =
   | already_there
   | already_gathered
+  | nothing_to_sell
+  | nothing_to_buy
   | no_buyer
   | not_gathered
   | too_few(Kind)
@@ -24,24 +37,44 @@ pub type Outcome =
 // The helpers' wages. They'll work on credit, so that a family in debt can still gather and sell.
 pub const gathering_cost = 250
 
-pub spec fn Game.allows(self, order: Order) -> Bool {
+// The plain order that this one comes to today. With nothing to sell or buy, it stays as it is.
+pub spec fn Game.comes_to(self, order: Order) -> Order {
   match order {
+    :move_either(first, second) =>
+      :move(if beats(@pasture(second), @pasture(first)) { second } else { first })
+    :keep(count, kind) if @herd.count(kind) > count => :sell(@herd.count(kind) - count, kind)
+    :stock(tonnes) if @store.kilograms < tonnes * 1000 =>
+      :buy((tonnes * 1000 - @store.kilograms + 999) / 1000)
+    else => order
+  }
+}
+
+spec fn beats(land: Pasture, other: Pasture) -> Bool {
+  is_open = land.snow.effort() < snow.locked_effort
+  is_other_open = other.snow.effort() < snow.locked_effort
+  if is_open == is_other_open { land.lichen_percent() > other.lichen_percent() } else { is_open }
+}
+
+pub spec fn Game.allows(self, order: Order) -> Bool {
+  match @comes_to(order) {
     :move(place) => place != @camp
     :gather => not @is_gathered
     :sell(count, kind) => has_buyer(@week.season()) and @is_gathered and count <= @herd.count(kind)
     :buy(tonnes) => @crowns - tonnes * feed_price(@week.season()) >= -credit_limit
     :feed(_) => true
+    :move_either(_, _) | :keep(_, _) | :stock(_) => false
   }
 }
 
 pub fn Game.obey(edit self, order: Order) -> Outcome {
+  spec plain = (old self).comes_to(order)
   claim succeeds == (old self).allows(order)
   claim if fails { identical(self, old self) }
   claim @herd.book.opening == old @herd.book.opening
 
   // Orders take no time, and only what's bought and paid for adds to the store.
   claim @week == old @week
-  claim if succeeds and order is :buy(tonnes) {
+  claim if succeeds and plain is :buy(tonnes) {
     @store.kilograms == old @store.kilograms + tonnes * 1000
       and @crowns == old @crowns - tonnes * feed_price(@week.season())
   } else {
@@ -50,7 +83,7 @@ pub fn Game.obey(edit self, order: Order) -> Outcome {
 
   // A sale is booked for just the animals that were ordered, and a gathering for the strays found.
   claim if succeeds {
-    match order {
+    match plain {
       :sell(count, kind) => @herd.book
           == Book { ..old @herd.book, sold: old @herd.book.sold + count }
         and @herd.count(kind) == (old @herd).count(kind) - count
@@ -62,9 +95,9 @@ pub fn Game.obey(edit self, order: Order) -> Outcome {
   }
 
   // The camp and the ration are what the player last made them.
-  claim @camp == if order is :move(place) { place } else { old @camp }
+  claim @camp == if plain is :move(place) { place } else { old @camp }
   claim @store.ration == if order is :feed(ration) { ration } else { old @store.ration }
-  claim if succeeds and order is :move(place) {
+  claim if succeeds and plain is :move(place) {
     herd.driven(old @herd.animals, @herd.animals, old @camp, place)
   }
 
@@ -73,9 +106,12 @@ pub fn Game.obey(edit self, order: Order) -> Outcome {
 
   match order {
     :move(place) => @move(place)
+    :move_either(first, second) => @move(@pick(first, second))
     :gather => @gather()
     :sell(count, kind) => @sell(count, kind)
+    :keep(count, kind) => @keep(count, kind)
     :buy(tonnes) => @buy(tonnes)
+    :stock(tonnes) => @stock(tonnes)
     :feed(ration) => {
       @store.ration = ration
       :rationed
@@ -90,6 +126,15 @@ fn Game.move(edit self, place: Place) -> Outcome {
   @herd.drive(@camp, place, @week)
   @camp = place
   outcome
+}
+
+// The pasture with the higher mat, unless it alone is locked. A tie goes to the first.
+fn Game.pick(self, first: Place, second: Place) -> Place {
+  if merit(@pasture(second)) > merit(@pasture(first)) { second } else { first }
+}
+
+fn merit(land: Pasture) -> (Bool, Int) {
+  (snow.reach(land.snow.effort()) > 0, land.lichen_percent())
 }
 
 fn Game.gather(edit self) -> Outcome {
@@ -117,6 +162,11 @@ fn Game.sell(edit self, count: Amount, kind: Kind) -> Outcome {
   :sold(takings)
 }
 
+fn Game.keep(edit self, count: Target, kind: Kind) -> Outcome {
+  surplus = Amount.of(@herd.count(kind) - count) else fail Refusal.nothing_to_sell
+  @sell(surplus, kind)
+}
+
 // The most that the trader lets the family owe.
 pub const credit_limit = 8000
 
@@ -136,4 +186,9 @@ fn Game.buy(edit self, tonnes: Amount) -> Outcome {
   @crowns -= tonnes * price
   @store.add(tonnes * 1000)
   :bought(tonnes * price)
+}
+
+fn Game.stock(edit self, tonnes: Target) -> Outcome {
+  lacking = Amount.of(tonnes - @store.kilograms / 1000) else fail Refusal.nothing_to_buy
+  @buy(lacking)
 }

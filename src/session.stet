@@ -11,9 +11,12 @@ pub data Reply { text: Text, is_last: Bool = false }
 
 const help = """
   move (m) PASTURE    migrate with the animals at the camp. Each leg costs condition
+  move (m) A or B     move to the higher mat, or to A in a tie. A LOCKED one is left out, unless both are
   gather (g)          bring all the animals to the camp, and ask after strays
   sell (s) N KIND     sell cows, bulls or calves, in the week of a gathering
+  keep N KIND         sell those over N, which may be 0
   buy (b) N           buy N tonnes of feed
+  stock N             buy the fewest whole tonnes that bring the store to N or more
   feed (f) RATION     off, topup (what the camp's animals can't graze) or full
   next (n)            play to the end of the season, or until there's new trouble
   week (w)            play one week
@@ -158,6 +161,8 @@ fn explain(refusal: Refusal, state: Game) -> Text {
   match refusal {
     :already_there => "The camp is already there."
     :already_gathered => "You've already gathered the herd this week."
+    :nothing_to_sell => "There's nothing to sell."
+    :nothing_to_buy => "There's nothing to buy."
     :no_buyer => "No buyer comes until autumn."
     :not_gathered => "You have to gather the herd before you can sell."
     :too_few(kind) => "You have only {state.herd.count(kind).with_noun(kind.one, kind.many)}."

@@ -278,9 +278,59 @@ test "an order that would bankrupt the family is followed by a warning" {
   expect type_in(edit state, "buy 1").contains("the trader will take the herd")
 }
 
+test "keep, stock and a choice of pastures can be typed by hand" {
+  var state = Game(1, 10)
+  expect type_in(edit state, "keep 200 cows") == "There's nothing to sell."
+  expect type_in(edit state, "keep 40 calves") == "You have to gather the herd before you can sell."
+  expect type_in(edit state, "gather; keep 40 calves").starts_with("The buyer pays 7,788 kr")
+  expect state.herd.count(:calf) == 40
+  expect type_in(edit state, "buy 2").starts_with("You pay 340 kr.")
+  expect type_in(edit state, "stock 5").starts_with("You pay 510 kr.")
+  expect state.store.kilograms == 5000
+  expect type_in(edit state, "stock 5") == "There's nothing to buy."
+  expect type_in(edit state, "move lakemoor or pineheath")
+    == "You drive 260 reindeer 2 legs to Lakemoor."
+  expect type_in(edit state, "move lakemoor or pineheath") == "The camp is already there."
+}
+
+test "with no buyer, keep is only refused if it has something to sell" {
+  var state = Game(1, 10)
+  _ = type_in(edit state, "move pineheath; " + "week; ".repeat(34) + "gather")
+  cows = state.herd.count(:cow)
+  expect type_in(edit state, "keep {cows} cows") == "There's nothing to sell."
+  expect type_in(edit state, "keep {cows - 1} cows") == "No buyer comes until autumn."
+}
+
+test "stock rounds up to whole tonnes, and is refused like a purchase" {
+  var state = iced_in(2)
+  _ = type_in(edit state, "buy 5; week")
+  expect 2000 < state.store.kilograms < 3000
+  expect type_in(edit state, "stock {each(0, 2)}") == "There's nothing to buy."
+  expect type_in(edit state, "stock 3").starts_with("You pay 260 kr.")
+  expect type_in(edit state, "stock {Int.max_value()}") == type_in(edit state, "buy 999")
+}
+
+test "a choice of pastures goes by the percents and the locks that range shows" {
+  var state = iced_in(2)
+  range = views.range(state)
+  is_locked = range.lines()[1..].map(row => row.contains("LOCKED"))
+  mats = printed_mats(state)
+  expect is_locked.count(locked => locked) >= 2 and is_locked.has(false)
+
+  for a, first in Place.all {
+    for b, second in Place.all {
+      is_second = if is_locked[a] == is_locked[b] { mats[b].1 > mats[a].1 } else { is_locked[a] }
+      var chosen = copy state, named = copy state
+      expect type_in(edit chosen, "move {first.name} or {second.name}")
+        == type_in(edit named, "move {(if is_second { second } else { first }).name}")
+    }
+  }
+}
+
 const idle_lines = [
   "dance", "feed", "feed ful", "move nowhere", "sell 0 cows", "buy -1", "week 2",  // not understood
   "move birchvale", "sell 1 cow", "buy 999",                                       // refused
+  "keep 1 cow", "keep 999 cows", "stock 999", "stock 1", "move b or b",
   "range", "look pineheath", "map", "prices", "goals", "help",
 ]
 
