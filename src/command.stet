@@ -1,11 +1,14 @@
 // Reads a line that the player typed.
 import ./animal { Kind }
+import ./calendar { Season }
 import ./feed { Ration }
 import ./game { Amount, Order, Target }
 import ./places { Place }
 
 pub type Command =
   | order(Order)
+  | plan(Season, List<Order>)  // with no orders, it removes the plan
+  | plans
   | next
   | week
   | range
@@ -25,23 +28,13 @@ pub fn parse(line: Str) -> Command {
   claim never panics
 
   lower = line.lower_ascii()
-  match lower.words().list() {
-    ["move" | "m", name] => :order(:move(parse_place(name)))
-    ["move" | "m", first, "or", second] =>
-      :order(:move_either(parse_place(first), parse_place(second)))
-    ["move" | "m", ..] =>
-      fail unclear("Say where, as in \"move pineheath\" or \"move pineheath or lakemoor\".")
-    ["gather" | "g"] => :order(:gather)
-    ["sell" | "s", count, kind] => :order(:sell(parse_amount(count), parse_kind(kind)))
-    ["sell" | "s", ..] => fail unclear("Say how many of what, as in \"sell 40 calves\".")
-    ["keep", count, kind] => :order(:keep(parse_target(count), parse_kind(kind)))
-    ["keep", ..] => fail unclear("Say how many of what, as in \"keep 200 cows\".")
-    ["buy" | "b", tonnes] => :order(:buy(parse_amount(tonnes)))
-    ["buy" | "b", ..] => fail unclear("Say how many tonnes of feed, as in \"buy 10\".")
-    ["stock", tonnes] => :order(:stock(parse_target(tonnes)))
-    ["stock", ..] => fail unclear("Say how many tonnes to have in store, as in \"stock 10\".")
-    ["feed" | "f", name] if Ration.from_name(name) is some(ration) => :order(:feed(ration))
-    ["feed" | "f", ..] => fail unclear("Say \"feed off\", \"feed topup\" or \"feed full\".")
+  words = lower.words().list()
+  if parse_order(words) is some(order) { return :order(order) }
+
+  match words {
+    ["plan"] => :plans
+    ["plan", season, "none"] => :plan(parse_season(season), [])
+    ["plan", season, ..] => :plan(parse_season(season), parse_plan(words[2..].join(" ")))
     ["next" | "n"] => :next
     ["week" | "w"] => :week
     ["range" | "r"] => :range
@@ -54,6 +47,62 @@ pub fn parse(line: Str) -> Command {
     ["quit"] => :quit
     else => fail unclear("That isn't a command. Type \"help\" for the list.")
   }
+}
+
+// Returns none if the words don't begin as an order does.
+fn parse_order(words: [Str]) -> Order? {
+  match words {
+    ["move" | "m", name] => :move(parse_place(name))
+    ["move" | "m", first, "or", second] => :move_either(parse_place(first), parse_place(second))
+    ["move" | "m", ..] =>
+      fail unclear("Say where, as in \"move pineheath\" or \"move pineheath or lakemoor\".")
+    ["gather" | "g"] => :gather
+    ["sell" | "s", count, kind] => :sell(parse_amount(count), parse_kind(kind))
+    ["sell" | "s", ..] => fail unclear("Say how many of what, as in \"sell 40 calves\".")
+    ["keep", count, kind] => :keep(parse_target(count), parse_kind(kind))
+    ["keep", ..] => fail unclear("Say how many of what, as in \"keep 200 cows\".")
+    ["buy" | "b", tonnes] => :buy(parse_amount(tonnes))
+    ["buy" | "b", ..] => fail unclear("Say how many tonnes of feed, as in \"buy 10\".")
+    ["stock", tonnes] => :stock(parse_target(tonnes))
+    ["stock", ..] => fail unclear("Say how many tonnes to have in store, as in \"stock 10\".")
+    ["feed" | "f", name] if Ration.from_name(name) is some(ration) => :feed(ration)
+    ["feed" | "f", ..] => fail unclear("Say \"feed off\", \"feed topup\" or \"feed full\".")
+    else => none
+  }
+}
+
+// The order as a plan shows it, with names in full and kinds in the plural.
+pub fn spell(order: Order) -> Text {
+  match order {
+    :move(place) => "move {place.name}"
+    :move_either(first, second) => "move {first.name} or {second.name}"
+    :gather => "gather"
+    :sell(count, kind) => "sell {count} {kind.many}"
+    :keep(count, kind) => "keep {count} {kind.many}"
+    :buy(tonnes) => "buy {tonnes}"
+    :stock(tonnes) => "stock {tonnes}"
+    :feed(ration) => "feed {ration.name}"
+  }
+}
+
+fn parse_plan(text: Str) -> List<Order> {
+  advice = "Give only orders, with commas between them, as in \"plan spring gather, move sunslope\", or say \"plan spring none\"."
+  var orders = List<Order>()
+  for piece in text.split(',') {
+    orders.push(parse_order(piece.words().list()) else fail unclear(advice))
+  }
+
+  orders
+}
+
+fn parse_season(word: Str) -> Season {
+  for season in Season.all {
+    if word == season.title { return season }
+  }
+
+  fail unclear(
+    "Name the season in full: autumn, autumn-winter, winter, spring-winter, spring, spring-summer, summer or autumn-summer."
+  )
 }
 
 // Any start of a name will do, since no two pastures share a first letter.

@@ -42,3 +42,43 @@ test "a target is a whole number from 0 up, and a choice is between two pastures
   )
   expect parse(line) fails Unclear { .. }
 }
+
+expect parse("plan") == :plans
+expect parse("plan Autumn-Winter NONE") == :plan(:autumn_winter, [])
+
+expect parse("plan spring g,m s , f  off")
+  == :plan(:spring, [:gather, :move(:sunslope), :feed(:off)])
+
+test "a plan holds nothing but whole orders" {
+  orders = each(
+    "",
+    ",",
+    "g,",
+    ",g",
+    "g,,g",
+    "g g",
+    "g, none",
+    "none, g",
+    "g, buy 0",
+    "g, year",
+    "skip",
+    "plan spring g",
+  )
+  expect parse("plan autumn {orders}") fails Unclear { .. }
+}
+
+test "a season is named in full" {
+  expect parse(
+    "plan {each("aut", "autumn_winter", "autumn winter", "autumn,", "")} g"
+  ) fails Unclear { .. }
+}
+
+test "orders read back as they're spelled, alone or in a plan" (
+  season: Season,
+  first: Order,
+  more: List<Order>,
+) {
+  orders = [first] + more
+  expect parse(spell(first)) == :order(first)
+  expect parse("plan {season.title} {orders.map(spell).join(", ")}") == :plan(season, orders)
+}

@@ -6,6 +6,7 @@ must only panic explicitly
 import cli
 import io
 import ./game { Game }
+import ./plan { Plans }
 import ./session
 
 // Herd reindeer through eight seasons a year, and leave the range fit for the next generation.
@@ -21,12 +22,12 @@ const picked_seeds = 1_000_000
 
 fn play(edit state: Game) {
   Console.print("{session.welcome(state)}\n")
-  var input = io.stdin()
+  var input = io.stdin(), plans = Plans()
   while input.read_line() is some(bytes) {
     line = bytes.utf8_lossy()
     if line.is_blank() { continue }
 
-    reply = session.answer(edit state, line)
+    reply = session.answer(edit state, edit plans, line)
     Console.print("{reply.text}\n")
     if reply.is_last { return }
   }

@@ -1,8 +1,10 @@
 // Answers each line that the player types.
+import ./calendar { Season }
 import ./command { Command }
 import ./game { Game, Order, Outcome, Refusal }
 import ./legacy
 import ./places { Place }
+import ./plan { Plans }
 import ./report
 import ./trouble
 import ./views
@@ -18,6 +20,8 @@ const help = """
   buy (b) N           buy N tonnes of feed
   stock N             buy the fewest whole tonnes that bring the store to N or more
   feed (f) RATION     off, topup (what the camp's animals can't graze) or full
+  plan SEASON ORDERS  replace a season's plan, or remove it with "plan SEASON none"
+  plan                list your plans
   next (n)            play to the end of the season, or until there's new trouble
   week (w)            play one week
   range (r)           every pasture's reindeer, food and snow
@@ -59,13 +63,21 @@ fn warnings(state: Game, known: [trouble.Trouble]) -> List<Text> {
   trouble.of(state).filter(each => not known.has(each)).map(each => "! {each.warning}")
 }
 
+fn list_plans(plans: Plans) -> Text {
+  planned = Season.all.filter(season => not plans.orders(season).is_empty())
+  if planned.is_empty() { return "You have no plans." }
+  planned.map(season => "{season.title}: {list_orders(plans.orders(season))}").join("\n")
+}
+
+fn list_orders(orders: [Order]) -> Text { orders.map(command.spell).join(", ") }
+
 spec fn passes_time(wish: Command) -> Bool { wish is :next | :week }
 
 spec fn is_obeyed(wish: Command, state: Game) -> Bool {
   wish is :order(order) and state.allows(order)
 }
 
-pub fn answer(edit state: Game, line: Str) -> Reply {
+pub fn answer(edit state: Game, edit plans: Plans, line: Str) -> Reply {
   // A line that isn't understood changes nothing, and nor does a look or an order that's refused.
   claim if command.parse(line) returns wish {
     identical(state, old state) or passes_time(wish) or is_obeyed(wish, old state)
@@ -85,6 +97,11 @@ pub fn answer(edit state: Game, line: Str) -> Reply {
   wish = command.parse(line) catch e { return Reply { text: e.advice } }
   text: Text = match wish {
     :order(order) => carry_out(edit state, order)
+    :plan(season, orders) => {
+      plans.set(season, orders)
+      list_plans(plans)
+    }
+    :plans => list_plans(plans)
     :next => play(edit state, is_one_week: false)
     :week => play(edit state, is_one_week: true)
     :range => overview(state)

@@ -4,10 +4,15 @@ import ./calendar
 import ./animal
 import ./feed
 
+fn answer_unplanned(edit state: Game, line: Str) -> Reply {
+  var plans = Plans()
+  answer(edit state, edit plans, line)
+}
+
 // Types each of these commands, and returns the last answer.
 fn type_in(edit state: Game, commands: Str) -> Text {
   var text = ""
-  for line in commands.split(';') { text = answer(edit state, line).text }
+  for line in commands.split(';') { text = answer_unplanned(edit state, line).text }
   text
 }
 
@@ -70,7 +75,7 @@ test "a herd that's left behind is reported as scattered" {
 test "selling the last animal ends the game" {
   var state = Game(1, 10)
   _ = type_in(edit state, "gather; sell 200 cows; sell 130 calves")
-  reply = answer(edit state, "sell 20 bulls")
+  reply = answer_unplanned(edit state, "sell 20 bulls")
   expect reply.is_last and reply.text.contains("nothing to hand on.\nYou lose.")
 }
 
@@ -81,7 +86,7 @@ test "a herd that dies out gets a last report, and ends the game" {
   while not reply.is_last {
     // The last cow is driven back and forth until she starves.
     _ = type_in(edit state, "move ravenwood; move gullcape; ".repeat(10) + "gather")
-    reply = answer(edit state, "week")
+    reply = answer_unplanned(edit state, "week")
   }
 
   expect reply.text.starts_with("=== Report") and reply.text.contains("found = 0\n")
@@ -338,7 +343,7 @@ test "a mistyped line, a refused order and a look leave the game as it was" {
   var state = Game(1, 10)
   _ = type_in(edit state, "buy 9; feed {each(feed.Ration.all).name}; week")
   var untouched = copy state
-  for line in idle_lines { expect not answer(edit state, line).is_last }
+  for line in idle_lines { expect not answer_unplanned(edit state, line).is_last }
   expect state.store == untouched.store and state.herd == untouched.herd
   expect type_in(edit state, "next") == type_in(edit untouched, "next")
 }
@@ -385,7 +390,7 @@ test "whatever is typed, only time changes the land, only buying fills the store
   var state = Game(seed, 2), reported = 350
   for line in steps.flat_map(step => step.lines()) {
     before = copy state
-    reply = answer(edit state, line)
+    reply = answer_unplanned(edit state, line)
     expect not reply.text.is_empty() and not reply.text.ends_with("\n")
     if state.week == before.week { expect state.pastures == before.pastures }
     if state.store.kilograms > before.store.kilograms { expect state.crowns < before.crowns }
