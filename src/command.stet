@@ -9,6 +9,7 @@ pub type Command =
   | order(Order)
   | plan(Season, List<Order>)  // with no orders, it removes the plan
   | plans
+  | skip
   | next
   | week
   | range
@@ -35,6 +36,7 @@ pub fn parse(line: Str) -> Command {
     ["plan"] => :plans
     ["plan", season, "none"] => :plan(parse_season(season), [])
     ["plan", season, ..] => :plan(parse_season(season), parse_plan(words[2..].join(" ")))
+    ["skip"] => :skip
     ["next" | "n"] => :next
     ["week" | "w"] => :week
     ["range" | "r"] => :range

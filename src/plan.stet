@@ -1,9 +1,12 @@
 // The orders that the player has planned for each season. They're kept apart from the game, so that
 // planning can't change it.
-import ./calendar { Season }
+import ./calendar { Season, Week }
 import ./game { Order }
 
-pub type Plans { by_season: Map<Season, List<Order>> }
+pub type Plans {
+  by_season: Map<Season, List<Order>>,
+  pub readonly last_taken: Int = -1,  // the number of the last week whose plan was given or skipped
+}
 
 pub fn Plans.new() -> Plans { Plans { by_season: Map() } }
 
@@ -12,4 +15,15 @@ pub fn Plans.orders(self, season: Season) -> List<Order> { @by_season.get(season
 
 pub fn Plans.set(edit self, season: Season, take orders: List<Order>) {
   @by_season[season] = orders
+}
+
+pub fn Plans.due(self, week: Week) -> List<Order> {
+  if week.of_season() == 1 and week.number > @last_taken { @orders(week.season()) } else { [] }
+}
+
+// Returns the orders that are due. If there are any, their season has no more until next year.
+pub fn Plans.take_due(edit self, week: Week) -> List<Order> {
+  orders = @due(week)
+  if not orders.is_empty() { @last_taken = week.number }
+  orders
 }

@@ -22,6 +22,7 @@ const help = """
   feed (f) RATION     off, topup (what the camp's animals can't graze) or full
   plan SEASON ORDERS  replace a season's plan, or remove it with "plan SEASON none"
   plan                list your plans
+  skip                drop the plan that's due, for this year
   next (n)            play to the end of the season, or until there's new trouble
   week (w)            play one week
   range (r)           every pasture's reindeer, food and snow
@@ -31,6 +32,12 @@ const help = """
   goals               what you have to hand over, and how you stand
   help (?), quit
   A pasture's first letter is enough to name it.
+
+  A plan names its season in full, and has any orders from move to feed, with commas between them:
+    plan autumn-winter gather, keep 200 cows, move pineheath or lakemoor
+  It's due in that season's first week, and is given once a year, as you play that week. Being already
+  there, already gathered, or having nothing to sell or buy doesn't interrupt it. Any other refusal
+  drops the rest, and stops you before the week. You also stop there if the plan leaves new trouble.
   """
 
 pub fn welcome(state: Game) -> Text {
@@ -47,20 +54,27 @@ pub fn welcome(state: Game) -> Text {
 
     {help}
 
-    {overview(state)}
+    {overview(state, Plans())}
     """
 }
 
-fn overview(state: Game) -> Text {
+fn overview(state: Game, plans: Plans) -> Text {
   var lines: List<Text> = [views.range(state), "", views.status(state)]
   lines.append(warnings(state, known: []))
   if state.week.year() == 1 { lines.push("Advice: {report.advice(state.week.season())}") }
+
+  due = plans.due(state.week)
+  if not due.is_empty() { lines.push("Plan due: {list_orders(due)}") }
   lines.join("\n")
 }
 
 // A line for each trouble but those that are known.
 fn warnings(state: Game, known: [trouble.Trouble]) -> List<Text> {
   trouble.of(state).filter(each => not known.has(each)).map(each => "! {each.warning}")
+}
+
+fn has_new_trouble(state: Game, known: [trouble.Trouble]) -> Bool {
+  not warnings(state, known).is_empty()
 }
 
 fn list_plans(plans: Plans) -> Text {
@@ -85,8 +99,14 @@ pub fn answer(edit state: Game, edit plans: Plans, line: Str) -> Reply {
     identical(state, old state) and not result.is_last
   }
 
-  // An order is given once, just as it was read, and no other line gives one.
-  claim before Game.obey(_, order) { command.parse(line) returns wish and wish == :order(order) }
+  // An order is given once, just as it was read. Any other is in the plan that's due as time
+  // passes.
+  claim before Game.obey(_, order) {
+    command.parse(line) returns wish
+      and (wish == :order(order)
+        or (passes_time(wish) and (old plans).due((old state).week).has(order)))
+  }
+
   claim if command.parse(line) returns wish and wish is :order(_) {
     Game.obey.calls.size == 1 and state.week == old state.week
   }
@@ -96,15 +116,19 @@ pub fn answer(edit state: Game, edit plans: Plans, line: Str) -> Reply {
 
   wish = command.parse(line) catch e { return Reply { text: e.advice } }
   text: Text = match wish {
-    :order(order) => carry_out(edit state, order)
+    :order(order) => carry_out(edit state, order) catch refusal { explain(refusal, state) }
     :plan(season, orders) => {
       plans.set(season, orders)
       list_plans(plans)
     }
     :plans => list_plans(plans)
-    :next => play(edit state, is_one_week: false)
-    :week => play(edit state, is_one_week: true)
-    :range => overview(state)
+    :skip => {
+      skipped = plans.take_due(state.week)
+      if skipped.is_empty() { "No orders are due." } else { "You skip the plan this year." }
+    }
+    :next => play(edit state, edit plans, is_one_week: false)
+    :week => play(edit state, edit plans, is_one_week: true)
+    :range => overview(state, plans)
     :look(place) => views.look(state, place)
     :map => views.map(state)
     :prices => views.prices()
@@ -125,7 +149,51 @@ spec fn regrew_slowly(before: Game, after: Game) -> Bool {
   }
 }
 
-fn play(edit state: Game, is_one_week: Bool) -> Text {
+// Returns what happened, and then the overview, unless the game is over.
+fn play(edit state: Game, edit plans: Plans, is_one_week: Bool) -> Text {
+  claim regrew_slowly(old state, state)
+
+  var shown = List<Text>()
+  if follow_plan(edit state, plans.take_due(state.week), edit shown) {
+    pass_weeks(edit state, is_one_week, edit shown)
+  }
+
+  if not state.is_over() { shown.push(overview(state, plans)) }
+  shown.join("\n\n")
+}
+
+// Gives the orders in turn, and returns whether play can go on.
+fn follow_plan(edit state: Game, orders: [Order], edit shown: List<Text>) -> Bool {
+  if orders.is_empty() { return true }
+
+  known = trouble.of(state)
+  var lines = List<Text>(), is_cut_short = false
+  for order in orders {
+    lines.push("Plan: {command.spell(order)}")
+    said = carry_out(edit state, order) catch refusal {
+      is_cut_short = interrupts_plan(refusal)
+      explain(refusal, state)
+    }
+
+    lines.push(said)
+    if is_cut_short or state.is_over() { break }
+  }
+
+  shown.push(lines.join("\n"))
+  if state.is_over() { return false }
+
+  must_rethink = is_cut_short or has_new_trouble(state, known)
+  if must_rethink { shown.push("You stop to rethink the plan.") }
+  not must_rethink
+}
+
+// A plan goes on past an order that wasn't needed.
+table interrupts_plan(refusal: Refusal) -> Bool {
+  :already_there or :already_gathered or :nothing_to_sell or :nothing_to_buy => false
+  :no_buyer or :not_gathered or :too_few(_) or :too_dear(_)                  => true
+}
+
+fn pass_weeks(edit state: Game, is_one_week: Bool, edit shown: List<Text>) {
   claim regrew_slowly(old state, state)
 
   // A trouble that the player has been shown doesn't stop the same command again.
@@ -134,20 +202,22 @@ fn play(edit state: Game, is_one_week: Bool) -> Text {
     invariant regrew_slowly(old state, state)
 
     if state.pass_week() is some(review) {
-      shown = report.season(review, state)
-      return if state.is_over() { shown } else { "{shown}\n\n{overview(state)}" }
+      shown.push(report.season(review, state))
+      return
     }
 
-    if is_one_week { return overview(state) }
-    if not warnings(state, known).is_empty() {
-      return "There's trouble, so you stop before the season's end.\n\n{overview(state)}"
+    if is_one_week { return }
+    if has_new_trouble(state, known) {
+      shown.push("There's trouble, so you stop before the season's end.")
+      return
     }
   }
 }
 
+// Fails with the refusal, if the order is refused.
 fn carry_out(edit state: Game, order: Order) -> Text {
   known = trouble.of(state)
-  outcome = state.obey(order) catch refusal { return explain(refusal, state) }
+  outcome = state.obey(order)
   var lines: List<Text> = [confirm(outcome, state)]
   if not state.is_over() { lines.append(warnings(state, known)) }
   lines.join("\n")

@@ -22,12 +22,12 @@ fn iced_in(seed: Int) -> Game {
   _ = type_in(edit state, "gather; sell 120 calves; next; move pineheath")
   while state.pasture(:pineheath).snow.effort() < snow.locked_effort {
     before = state.week.number
-    shown = type_in(edit state, "gather; next")
+    shown = type_in(edit state, "gather; keep 200 cows; keep 20 bulls; keep 10 calves; next")
     if state.pasture(:pineheath).snow.effort() >= snow.locked_effort {
       expect shown.contains("! The animals at the camp can dig up less than half")
     }
 
-    expect state.week.number > before
+    expect state.week.number > before and not state.is_over()
   }
 
   state
