@@ -36,6 +36,8 @@ pub fn Week.of_season(self) -> Int { @position().1 }
 
 pub fn Week.ends_season(self) -> Bool { @of_season() == @season().weeks }
 
+pub fn Week.ends_year(self) -> Bool { @number % weeks_in_year == weeks_in_year - 1 }
+
 pub fn Week.is_rut(self) -> Bool { @position() == (:autumn, 5) }
 
 pub fn Week.begins_winter(self) -> Bool { @position() == (:winter, 1) }
@@ -72,6 +74,7 @@ test "the seasons follow each other, and then a new year begins" {
       for count in 1..=season.weeks {
         expect (week.year(), week.season(), week.of_season()) == (year, season, count)
         expect week.ends_season() == (count == season.weeks)
+        expect week.ends_year() == (season == :autumn_summer and count == season.weeks)
         week = week.next()
       }
     }

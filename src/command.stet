@@ -12,6 +12,7 @@ pub type Command =
   | skip
   | next
   | week
+  | year
   | range
   | look(Place)
   | map
@@ -39,6 +40,7 @@ pub fn parse(line: Str) -> Command {
     ["skip"] => :skip
     ["next" | "n"] => :next
     ["week" | "w"] => :week
+    ["year" | "y"] => :year
     ["range" | "r"] => :range
     ["look" | "l", name] => :look(parse_place(name))
     ["look" | "l", ..] => fail unclear("Name one pasture, as in \"look ravenwood\".")

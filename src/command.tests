@@ -43,6 +43,7 @@ test "a target is a whole number from 0 up, and a choice is between two pastures
   expect parse(line) fails Unclear { .. }
 }
 
+expect parse("y") == :year and parse("skip") == :skip
 expect parse("plan") == :plans
 expect parse("plan Autumn-Winter NONE") == :plan(:autumn_winter, [])
 

@@ -146,9 +146,134 @@ test "a plan stops play just if it leaves a trouble that wasn't there before it"
 test "a plan that sells the last animal ends the game at once" {
   var player = Player(1)
   shown = player.say(
-    "plan autumn gather, keep 0 cows, keep 0 bulls, keep 0 calves, buy 1; {each("next", "week")}"
+    "plan autumn gather, keep 0 cows, keep 0 bulls, keep 0 calves, buy 1; {each("next", "week", "year")}"
   )
   expect shown.contains("You keep 0 cows, 0 bulls, 0 calves.\n\n=== The end ===")
   expect shown.contains("The last of your reindeer is gone") and not shown.contains("Report")
   expect player.is_done and player.purse_and_store() == (49_459, 0)
+}
+
+const winter_plan = "plan autumn-winter gather, keep 200 cows, keep 16 bulls, keep 50 calves, move pineheath or lakemoor"
+
+const round = "plan autumn move birchvale; {winter_plan}; plan spring gather, move sunslope; "
+  + "plan spring-summer move gullcape; plan autumn-summer move cloudmire"
+
+const trouble_line = "There's trouble, so you stop before the year's end.\n\n  Pasture"
+
+// Expects each of these pieces, in this order.
+fn expect_in_order(text: Str, pieces: [Str]) {
+  var rest = text
+  for piece in pieces {
+    expect rest.contains(piece)
+    rest = rest.cut_text(piece).1 else panic("it has the piece")
+  }
+}
+
+fn reports_and_overviews(text: Str) -> (Int, Int) {
+  (text.count("=== Report"), text.count("Digging\n"))
+}
+
+fn is_locked_at(text: Str, title: Str, effort: Int) -> Bool {
+  text.lines().any(row => row.contains(title) and row.contains("LOCKED ({effort})"))
+}
+
+test "year plays the round, with every report and one overview" {
+  var player = Player(1)
+  shown = player.say("{round}; year")
+  expect shown.starts_with("Plan: move birchvale\nThe camp is already there.\n")
+  expect_in_order(shown, [
+    "Report for the autumn of",
+    "Plan: keep 200 cows\nThere's nothing to sell.",
+    "Plan: keep 16 bulls\nThe buyer pays 831 kr",
+    "Plan: keep 50 calves\nThe buyer pays 7,497 kr",
+    "Plan: move pineheath or lakemoor\nYou drive 265 reindeer 1 leg to Pineheath.",
+    "Report for the autumn-summer of",
+    "Year 2 of 10, autumn, week 1 of 7.\nHerd: 211 cows, 40 bulls, 153 calves",
+    "Purse: 828 kr",
+  ])
+  expect reports_and_overviews(shown) == (8, 1) and not shown.contains("trouble")
+  expect shown.ends_with("\nPlan due: move birchvale")
+}
+
+test "the last year's reports are followed by the ending" {
+  var player = Player(1, years: 1)
+  shown = player.say("{round}; year")
+  expect reports_and_overviews(shown) == (8, 0)
+  expect_in_order(shown, ["Report for the autumn-summer of", "\n\n=== The end ==="])
+  expect player.is_done and shown.ends_with("You win.")
+}
+
+test "year stops in the week that ice locks the camp" {
+  var player = Player(1)
+  shown = player.say("{round}; year; year")
+  expect_in_order(shown, [
+    "Plan: keep 200 cows\nThe buyer pays 1,923 kr",
+    "You drive 266 reindeer 2 legs to Lakemoor.",
+    "Report for the autumn-winter of",
+    trouble_line,
+  ])
+  expect reports_and_overviews(shown) == (2, 1) and is_locked_at(shown, "Lakemoor", 1238)
+  expect player.date() == "Year 2 of 10, winter, week 5 of 10." and player.state.crowns == 14_257
+}
+
+test "year stops when a plan drives the herd back onto the ice, and doesn't give it again" {
+  var player = Player(2)
+  iced = player.say("{winter_plan}; plan spring-winter move pineheath, buy 3; year")
+  expect player.date() == "Year 1 of 10, winter, week 6 of 10."
+    and is_locked_at(iced, "Pineheath", 1073)
+  expect player.say("gather; move pineheath or ravenwood")
+    == "You drive 265 reindeer 2 legs to Ravenwood."
+
+  expect_in_order(player.say("year"), [
+    "Report for the winter of",
+    "You drive 241 reindeer 2 legs to Pineheath.",
+    "\n! The animals at the camp can dig up less than half",
+    "Plan: buy 3\nYou pay 780 kr.",
+    rethink,
+  ])
+  expect player.date() == "Year 1 of 10, spring-winter, week 1 of 9."
+    and player.state.crowns == 7542
+
+  expect not player.say("week").contains("Plan")
+  expect player.date() == "Year 1 of 10, spring-winter, week 2 of 9."
+    and player.state.crowns == 7542
+}
+
+test "a trouble in a season's last week stops year before the next season's plan" {
+  var player = Player(23)
+  shown = player.say("{round}; year")
+  expect_in_order(shown, [
+    "Report for the spring-winter of",
+    trouble_line,
+    "! One animal in ten is starving.",
+  ])
+  expect shown.ends_with("\nPlan due: gather, move sunslope")
+  expect player.date() == "Year 1 of 10, spring, week 1 of 5."
+  expect player.state.crowns == 7284 and player.state.camp == :pineheath
+  expect player.say("year").starts_with("Plan: gather\n")
+}
+
+test "a trouble in the year's last week needs no line" {
+  var player = Player(1)
+  before = player.say("{round};" + "week;".repeat(51) + "stock 5; feed full; range")
+  shown = player.say("year")
+  expect not before.contains("relying on feed") and shown.contains("relying on feed")
+  expect reports_and_overviews(shown) == (1, 1) and not shown.contains("trouble")
+}
+
+test "year ends with the game, when the trader takes the herd" {
+  var player = Player(1)
+  shown = player.say("buy 76; feed off; move pineheath; year")
+  expect player.is_done and shown.contains("The trader takes the herd.")
+  expect reports_and_overviews(shown) == (2, 0) and not shown.contains("trouble")
+}
+
+test "the help names the new commands, and its sample plan is understood" {
+  var player = Player(1)
+  help = player.say("help")
+  expect_in_order(help, [
+    "A or B", "keep N KIND", "stock N", "plan SEASON none", "skip", "year (y)",
+  ])
+  sample = help.lines().first_where(line => line.contains("plan autumn")) else panic("a sample")
+  expect player.say(sample).starts_with("autumn-winter: gather, keep")
 }

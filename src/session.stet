@@ -1,5 +1,5 @@
 // Answers each line that the player types.
-import ./calendar { Season }
+import ./calendar { Season, Week }
 import ./command { Command }
 import ./game { Game, Order, Outcome, Refusal }
 import ./legacy
@@ -25,6 +25,7 @@ const help = """
   skip                drop the plan that's due, for this year
   next (n)            play to the end of the season, or until there's new trouble
   week (w)            play one week
+  year (y)            play to the end of autumn-summer, with every report, or until there's new trouble
   range (r)           every pasture's reindeer, food and snow
   look (l) PASTURE    one pasture, and the layers of its snow
   map                 how the pastures lie
@@ -35,9 +36,11 @@ const help = """
 
   A plan names its season in full, and has any orders from move to feed, with commas between them:
     plan autumn-winter gather, keep 200 cows, move pineheath or lakemoor
-  It's due in that season's first week, and is given once a year, as you play that week. Being already
-  there, already gathered, or having nothing to sell or buy doesn't interrupt it. Any other refusal
-  drops the rest, and stops you before the week. You also stop there if the plan leaves new trouble.
+  It's due in that season's first week, and is given when next, week or year is about to play that week.
+  Being already there, already gathered, or having nothing to sell or buy doesn't interrupt it. Any other
+  refusal drops the rest, and stops you before the week. So does a new trouble that the plan leaves.
+  Once given, cut short or skipped, it isn't due until next year, even if you replace it.
+  If a season's last week brings new trouble, year stops after the report, before the new season's plan.
   """
 
 pub fn welcome(state: Game) -> Text {
@@ -85,7 +88,7 @@ fn list_plans(plans: Plans) -> Text {
 
 fn list_orders(orders: [Order]) -> Text { orders.map(command.spell).join(", ") }
 
-spec fn passes_time(wish: Command) -> Bool { wish is :next | :week }
+spec fn passes_time(wish: Command) -> Bool { wish is :next | :week | :year }
 
 spec fn is_obeyed(wish: Command, state: Game) -> Bool {
   wish is :order(order) and state.allows(order)
@@ -126,8 +129,9 @@ pub fn answer(edit state: Game, edit plans: Plans, line: Str) -> Reply {
       skipped = plans.take_due(state.week)
       if skipped.is_empty() { "No orders are due." } else { "You skip the plan this year." }
     }
-    :next => play(edit state, edit plans, is_one_week: false)
-    :week => play(edit state, edit plans, is_one_week: true)
+    :next => play(edit state, edit plans, :season)
+    :week => play(edit state, edit plans, :week)
+    :year => play(edit state, edit plans, :year)
     :range => overview(state, plans)
     :look(place) => views.look(state, place)
     :map => views.map(state)
@@ -149,13 +153,27 @@ spec fn regrew_slowly(before: Game, after: Game) -> Bool {
   }
 }
 
+// How far a command plays, if nothing stops it.
+type Span = week | season | year
+
+fn Span.ends_with(self, week: Week) -> Bool {
+  match self {
+    :week => true
+    :season => week.ends_season()
+    :year => week.ends_year()
+  }
+}
+
 // Returns what happened, and then the overview, unless the game is over.
-fn play(edit state: Game, edit plans: Plans, is_one_week: Bool) -> Text {
+fn play(edit state: Game, edit plans: Plans, span: Span) -> Text {
   claim regrew_slowly(old state, state)
 
   var shown = List<Text>()
-  if follow_plan(edit state, plans.take_due(state.week), edit shown) {
-    pass_weeks(edit state, is_one_week, edit shown)
+  loop {
+    invariant regrew_slowly(old state, state)
+
+    if not follow_plan(edit state, plans.take_due(state.week), edit shown) { break }
+    if not pass_weeks(edit state, span, edit shown) { break }
   }
 
   if not state.is_over() { shown.push(overview(state, plans)) }
@@ -193,24 +211,24 @@ table interrupts_plan(refusal: Refusal) -> Bool {
   :no_buyer or :not_gathered or :too_few(_) or :too_dear(_)                  => true
 }
 
-fn pass_weeks(edit state: Game, is_one_week: Bool, edit shown: List<Text>) {
+// Plays no further than the season's report, and returns whether play goes on into the next season.
+fn pass_weeks(edit state: Game, span: Span, edit shown: List<Text>) -> Bool {
   claim regrew_slowly(old state, state)
 
-  // A trouble that the player has been shown doesn't stop the same command again.
+  // A trouble that the player has been shown doesn't stop the same season again.
   known = trouble.of(state)
   loop {
     invariant regrew_slowly(old state, state)
 
-    if state.pass_week() is some(review) {
-      shown.push(report.season(review, state))
-      return
+    week = state.week
+    if state.pass_week() is some(review) { shown.push(report.season(review, state)) }
+    if state.is_over() or span.ends_with(week) { return false }
+    if has_new_trouble(state, known) {
+      shown.push("There's trouble, so you stop before the {span.name}'s end.")
+      return false
     }
 
-    if is_one_week { return }
-    if has_new_trouble(state, known) {
-      shown.push("There's trouble, so you stop before the season's end.")
-      return
-    }
+    if week.ends_season() { return true }
   }
 }
 
