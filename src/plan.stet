@@ -4,9 +4,10 @@ import ./calendar { Season, Week }
 import ./game { Order }
 
 pub type Plans {
-  by_season: Map<Season, List<Order>>,
+  pub readonly by_season: Map<Season, List<Order>>,
   pub readonly last_taken: Int = -1,  // the number of the last week whose plan was given or skipped
 }
+  claim every method { @last_taken >= old @last_taken }
 
 pub fn Plans.new() -> Plans { Plans { by_season: Map() } }
 
@@ -18,6 +19,8 @@ pub fn Plans.set(edit self, season: Season, take orders: List<Order>) {
 }
 
 pub fn Plans.due(self, week: Week) -> List<Order> {
+  claim result.is_empty() or (week.of_season() == 1 and week.number > @last_taken)
+
   if week.of_season() == 1 and week.number > @last_taken { @orders(week.season()) } else { [] }
 }
 

@@ -99,19 +99,24 @@ pub fn answer(edit state: Game, edit plans: Plans, line: Str) -> Reply {
   claim if command.parse(line) returns wish {
     identical(state, old state) or passes_time(wish) or is_obeyed(wish, old state)
   } else {
-    identical(state, old state) and not result.is_last
+    identical(state, old state) and identical(plans, old plans) and not result.is_last
   }
 
-  // An order is given once, just as it was read. Any other is in the plan that's due as time
-  // passes.
-  claim before Game.obey(_, order) {
+  // An order is given once, just as it was read. Any other is in the plan that's due in its week.
+  claim before Game.obey(now, order) {
     command.parse(line) returns wish
-      and (wish == :order(order)
-        or (passes_time(wish) and (old plans).due((old state).week).has(order)))
+      and (wish == :order(order) or (passes_time(wish) and (old plans).due(now.week).has(order)))
   }
 
   claim if command.parse(line) returns wish and wish is :order(_) {
     Game.obey.calls.size == 1 and state.week == old state.week
+  }
+
+  // Nothing that's typed brings back a plan that was given or skipped.
+  claim plans.last_taken >= old plans.last_taken
+  claim if command.parse(line) returns wish and wish == :skip { plans.due(state.week).is_empty() }
+  claim every follow_plan(then, orders, _) returned _ {
+    orders.is_empty() or then.week.number <= plans.last_taken
   }
 
   // Whatever is typed, lichen comes back no faster than the weeks pass.
@@ -168,9 +173,26 @@ fn Span.ends_with(self, week: Week) -> Bool {
 fn play(edit state: Game, edit plans: Plans, span: Span) -> Text {
   claim regrew_slowly(old state, state)
 
+  claim never uses Game.obey except [follow_plan]
+
+  // What's followed is the whole plan that's due, and no week's is followed twice.
+  claim before follow_plan(now, orders, _) {
+    orders == (old plans).due(now.week)
+      and every follow_plan(earlier, _, _) returned _ { earlier.week.number < now.week.number }
+  }
+
   var shown = List<Text>()
   loop {
     invariant regrew_slowly(old state, state)
+
+    // Only the plans of weeks that have passed were taken.
+    invariant identical(plans.by_season, old plans.by_season)
+    invariant plans.last_taken == old plans.last_taken
+      or old plans.last_taken < plans.last_taken < state.week.number
+    invariant every follow_plan(then, orders, _) returned _ {
+      then.week.number < state.week.number
+        and (orders.is_empty() or then.week.number <= plans.last_taken)
+    }
 
     if not follow_plan(edit state, plans.take_due(state.week), edit shown) { break }
     if not pass_weeks(edit state, span, edit shown) { break }
@@ -182,6 +204,13 @@ fn play(edit state: Game, edit plans: Plans, span: Span) -> Text {
 
 // Gives the orders in turn, and returns whether play can go on.
 fn follow_plan(edit state: Game, orders: [Order], edit shown: List<Text>) -> Bool {
+  claim state.week == old state.week
+  claim before Game.obey(_, order) { orders.get(Game.obey.calls.size) == order }
+  claim if result { Game.obey.calls.size == orders.size }
+
+  // No order follows the end of the game.
+  claim before Game.obey(now, _) { not now.is_over() or (old state).is_over() }
+
   if orders.is_empty() { return true }
 
   known = trouble.of(state)
@@ -214,6 +243,7 @@ table interrupts_plan(refusal: Refusal) -> Bool {
 // Plays no further than the season's report, and returns whether play goes on into the next season.
 fn pass_weeks(edit state: Game, span: Span, edit shown: List<Text>) -> Bool {
   claim regrew_slowly(old state, state)
+  claim state.week.number > old state.week.number
 
   // A trouble that the player has been shown doesn't stop the same season again.
   known = trouble.of(state)
