@@ -23,3 +23,9 @@ expect_text 'The trader takes the herd.'
 { printf 'gather\nsell 130 calves\nmove lakemoor\n'; yes week | head -n 52; } |
   "$PROGRAM" --seed 1 --years 1 > out
 expect_text 'your daughter takes over the herd'
+
+# A plan on a 10 MB line is given to its last order, and the year goes on.
+{ printf 'plan autumn '; yes 'move birchvale,' | head -n 666666 | tr -d '\n'; printf 'buy 1\nyear\n'; } |
+  "$PROGRAM" --seed 1 | tail -n 200 > out
+expect_text 'You pay 170 kr.'
+expect_text 'Report for the autumn of year 1'
