@@ -16,13 +16,30 @@ Type one command on each line. The first year comes with advice for each season.
 | Command | What it does |
 |-|-|
 | `move PASTURE` | Migrates with the animals at the camp, and leaves the others where they are |
+| `move A or B` | Moves to the higher mat, leaving out a LOCKED pasture unless both are. A tie goes to A |
 | `gather` | Brings every animal to the camp, and some strays home |
 | `sell N cows`, `bulls` or `calves` | Sells, in the week of a gathering |
+| `keep N cows`, `bulls` or `calves` | Sells those over N |
 | `buy N` | Buys N tonnes of feed |
+| `stock N` | Buys the fewest whole tonnes that bring the store to N or more |
 | `feed off`, `topup` or `full` | Gives no feed, what the camp's animals can't graze, or all that they eat |
+| `plan SEASON ORDER, ORDER, ...` | Replaces a season's plan, with any of the orders above |
+| `plan SEASON none`, `plan`, `skip` | Removes a plan, lists them all, or drops the one that's due for this year |
 | `next`, `week` | Plays to the season's report, stopping early for new trouble, or plays one week |
+| `year` | Plays to the end of autumn-summer, with every report, stopping early for new trouble |
 | `range`, `map`, `look PASTURE` | Shows the pastures, how they lie, or one of them and its snow |
 | `prices`, `goals`, `help`, `quit` | |
+
+A plan is given each year as you play its season's first week. If an order can't be carried out, or
+the plan leaves a new trouble, you stop to rethink it. So you can set the round once, and then type
+`year` until something needs you. This wins with `--seed 1 --years 1`:
+
+    plan autumn move birchvale
+    plan autumn-winter gather, keep 200 cows, keep 16 bulls, keep 50 calves, move pineheath or lakemoor
+    plan spring gather, move sunslope
+    plan spring-summer move gullcape
+    plan autumn-summer move cloudmire
+    year
 
 This game runs into ice in its first winter:
 
@@ -58,7 +75,13 @@ It ends with the snow that the herd is standing on:
   gives birth.
 - **Orders.** An order is obeyed, once, unless one of the game's reasons for refusing it applies. A
   move takes the camp and the animals at it, and a ration is set as ordered. The answer to a refused
-  order, a line that isn't understood or a look at the range changes nothing.
+  order, a line that isn't understood or a look at the range changes nothing. `keep`, `stock` and
+  `move A or B` are obeyed just when the sale, purchase or move that they come to would be, and then
+  sell that many, buy that much or go to that pasture.
+- **Plans.** Making, listing or skipping a plan leaves the game as it was. The only orders that you
+  didn't type are those of a plan that's due, in its season's first week. They're given in turn, once
+  each, and none after the game has ended. Once a week's plan is given, cut short or skipped, nothing
+  that you type makes one due in that week again. A line that isn't understood keeps the old plans.
 - **Debt.** The trader takes the herd just when the family owes over 8,000 kr as winter begins.
 - **The verdict.** The ending says "You win." just when you reach the handover with all five goals
   met, so never with a ruined pasture, and otherwise "You lose." You reach the handover once the
@@ -87,7 +110,11 @@ Passing either would stop the game, but no game is played for that long.
   cause a loss is put down to, and prices.
 - That the printed goals, the season's report and the ending agree with `range` on which pastures
   are ruined, and that the ending is shown when the game is over.
-- Which command a line is read as, how far `next` and `week` play, and that blank lines are ignored.
+- Which command a line is read as, how far `next`, `week` and `year` play, and that blank lines are
+  ignored.
+- That a plan is kept as you typed it and comes due every year, and which refusals and troubles stop it.
+- That a game played by plans and `year` is the one that you'd get by typing the same orders. Tests
+  compare its words, herd, purse, store and pastures with those of a player who types it all by hand.
 - The printed text, including the warnings, each pasture's effort, the share of lichen that a look
   gives, and that the head count adds up.
 - That the libraries which read lines and lay out tables don't crash, even on a 10 MB line or on
