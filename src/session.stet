@@ -172,7 +172,6 @@ fn Span.ends_with(self, week: Week) -> Bool {
 // Returns what happened, and then the overview, unless the game is over.
 fn play(edit state: Game, edit plans: Plans, span: Span) -> Text {
   claim regrew_slowly(old state, state)
-
   claim never uses Game.obey except [follow_plan]
 
   // What's followed is the whole plan that's due, and no week's is followed twice.

@@ -360,6 +360,7 @@ type Step =
   | look(Place)
   | wait(Weeks)
   | next
+  | year
   | scribble(Text)
 
 fn Step.lines(self) -> List<Text> {
@@ -372,14 +373,15 @@ fn Step.lines(self) -> List<Text> {
     :look(place) => ["look {place.name}", "map", "range", "goals"]
     :wait(weeks) => List.filled(weeks, "week")
     :next => ["next"]
+    :year => ["year"]
     :scribble(text) => [text]
   }
 }
 
-// The numbers in a report's head count, if this text has one.
-fn printed_count(text: Str) -> List<Int>? {
-  line = try text.lines().first_where(each => each.starts_with("Head count"))
-  line.words().filter_map(word => word.to_int())
+// The numbers in the head count of each report in this text.
+fn printed_counts(text: Str) -> List<List<Int>> {
+  rows = text.lines().filter(line => line.starts_with("Head count"))
+  rows.map(row => row.words().filter_map(word => word.to_int()))
 }
 
 test "whatever is typed, only time changes the land, only buying fills the store, and reports add up" (
@@ -400,13 +402,17 @@ test "whatever is typed, only time changes the land, only buying fills the store
     }
 
     // The printed reports follow on from each other, and the last one leads to today's book.
-    if printed_count(reply.text) is some(figures) {
+    counts = printed_counts(reply.text)
+    for figures in counts {
       [opening, born, sold, died, strayed, found, closing] = figures else panic("seven numbers")
-      expect opening == reported and closing == state.herd.size()
+      expect opening == reported
       expect opening + born - sold - died - strayed + found == closing
       reported = closing
     }
 
+    // Only `year` plays on after a report, and then its last week has brought trouble.
+    has_played_on = reply.text.contains("before the year's end") and state.week.of_season() > 1
+    if not counts.is_empty() and not has_played_on { expect reported == state.herd.size() }
     expect state.herd.book.opening == reported
     if reply.is_last { return }
   }
