@@ -384,11 +384,7 @@ fn printed_counts(text: Str) -> List<List<Int>> {
   rows.map(row => row.words().filter_map(word => word.to_int()))
 }
 
-test "whatever is typed, only time changes the land, only buying fills the store, and reports add up" (
-  seed: Int,
-  steps: List<Step>,
-) {
-  set_time_limit(120s)
+fn play_and_audit(seed: Int, steps: [Step]) {
   var state = Game(seed, 2), reported = 350
   for line in steps.flat_map(step => step.lines()) {
     before = copy state
@@ -417,3 +413,13 @@ test "whatever is typed, only time changes the land, only buying fills the store
     if reply.is_last { return }
   }
 }
+
+test "whatever is typed, only time changes the land, only buying fills the store, and reports add up" (
+  seed: Int,
+  steps: List<Step>,
+) {
+  set_time_limit(120s)
+  play_and_audit(seed, steps)
+}
+
+test "the reports add up when year plays on past the last of them" { play_and_audit(0, [:year]) }
