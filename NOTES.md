@@ -1,7 +1,10 @@
 # Notes
 
 ## Open questions about the spec
-None.
+- Should `undo` be an exception to rules 4 and 10? It was asked to take back any command that changed
+  the game. But taking back a `next`, `week` or `year` would bring lichen back if a mat lost any, and
+  would make a plan due again if it gave one. The ticket names neither rule, so they hold, and just
+  those commands can't be taken back. That's most weeks, unless the herd is on full feed.
 
 ## Rules that must always hold
 1. How hard my reindeer have to dig depends only on the snow layers lying on their own pasture.
@@ -80,4 +83,11 @@ None.
   prints every report, but an overview only where it stops. It also stops after a report, before the
   new season's plan, if the season's last week left a new trouble. The year's last report has no line
   about trouble.
+- A `next`, `week` or `year` can be taken back, whole, unless it gave a plan or left any mat thinner, by
+  even a kilogram. Then there's nothing to take back, not even the order before it.
+- If a plan stops play before the week with none of its orders carried out, the game hasn't changed,
+  so `undo` passes over that line. The plan isn't due again.
+- When weeks are taken back, a later `skip` still drops the plan that it dropped, and no other.
+- `undo` takes back the entries in the head count along with the animals, so no later report has them.
+- `undo` names `keep`, `stock` and `move A or B` as they were ordered, and not by what they came to.
 - Blank lines are ignored, and the end of the input ends the game with no verdict.
