@@ -2,28 +2,10 @@
 import ./animal { Kind }
 import ./command
 import ./feed { Ration }
-import ./game { Game }
 import ./places { Place }
-import ./session
+import ./playing { Player, expect_in_order }
 import ./trouble
 import ./views
-
-data Player { state: Game, plans: Plans = Plans(), is_done: Bool = false }
-
-fn Player.new(seed: Int, years: game.Years = 10) -> Player { Player { state: Game(seed, years) } }
-
-// Types each of these commands, and returns the last answer.
-fn Player.say(edit self, commands: Str) -> Text {
-  var text = ""
-  for line in commands.split(';') {
-    expect not @is_done
-    reply = session.answer(edit @state, edit @plans, line)
-    @is_done = reply.is_last
-    text = reply.text
-  }
-
-  text
-}
 
 test "plans are listed from autumn on, in full, and can be replaced or removed" {
   var player = Player(1)
@@ -49,10 +31,6 @@ test "a plan that isn't understood says what to type, and keeps the old one" {
   expect player.say(line).starts_with(advice)
   expect player.say("plan") == listed
 }
-
-fn Player.date(self) -> Text { views.status(@state).cut('\n').0 }
-
-fn Player.purse_and_store(self) -> (Int, Int) { (@state.crowns, @state.store.kilograms) }
 
 const rethink = "\n\nYou stop to rethink the plan.\n\n  Pasture"
 
@@ -164,15 +142,6 @@ const round = "plan autumn move birchvale; {winter_plan}; plan spring gather, mo
   + "plan spring-summer move gullcape; plan autumn-summer move cloudmire"
 
 const trouble_line = "There's trouble, so you stop before the year's end.\n\n  Pasture"
-
-// Expects each of these pieces, in this order.
-fn expect_in_order(text: Str, pieces: [Str]) {
-  var rest = text
-  for piece in pieces {
-    expect rest.contains(piece)
-    rest = rest.cut_text(piece).1 else panic("it has the piece")
-  }
-}
 
 fn reports_and_overviews(text: Str) -> (Int, Int) {
   (text.count("=== Report"), text.count("Digging\n"))

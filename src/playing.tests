@@ -1,0 +1,37 @@
+// Helpers for the tests that play through the lines that a player types.
+import ./game { Game }
+import ./plan { Plans }
+import ./session
+import ./views
+
+pub data Player { state: Game, plans: Plans = Plans(), is_done: Bool = false }
+
+pub fn Player.new(seed: Int, years: game.Years = 10) -> Player {
+  Player { state: Game(seed, years) }
+}
+
+// Types each of these commands, and returns the last answer.
+pub fn Player.say(edit self, commands: Str) -> Text {
+  var text = ""
+  for line in commands.split(';') {
+    expect not @is_done
+    reply = session.answer(edit @state, edit @plans, line)
+    @is_done = reply.is_last
+    text = reply.text
+  }
+
+  text
+}
+
+pub fn Player.date(self) -> Text { views.status(@state).cut('\n').0 }
+
+pub fn Player.purse_and_store(self) -> (Int, Int) { (@state.crowns, @state.store.kilograms) }
+
+// Expects each of these pieces, in this order.
+pub fn expect_in_order(text: Str, pieces: [Str]) {
+  var rest = text
+  for piece in pieces {
+    expect rest.contains(piece)
+    rest = rest.cut_text(piece).1 else panic("it has the piece")
+  }
+}
