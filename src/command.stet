@@ -10,6 +10,7 @@ pub type Command =
   | plan(Season, List<Order>)  // with no orders, it removes the plan
   | plans
   | skip
+  | undo
   | next
   | week
   | year
@@ -38,6 +39,7 @@ pub fn parse(line: Str) -> Command {
     ["plan", season, "none"] => :plan(parse_season(season), [])
     ["plan", season, ..] => :plan(parse_season(season), parse_plan(words[2..].join(" ")))
     ["skip"] => :skip
+    ["undo"] => :undo
     ["next" | "n"] => :next
     ["week" | "w"] => :week
     ["year" | "y"] => :year

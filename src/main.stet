@@ -8,6 +8,7 @@ import io
 import ./game { Game }
 import ./plan { Plans }
 import ./session
+import ./undo { Undo }
 
 // Herd reindeer through eight seasons a year, and leave the range fit for the next generation.
 data Options {
@@ -22,12 +23,12 @@ const picked_seeds = 1_000_000
 
 fn play(edit state: Game) {
   Console.print("{session.welcome(state)}\n")
-  var input = io.stdin(), plans = Plans()
+  var input = io.stdin(), plans = Plans(), undo = Undo()
   while input.read_line() is some(bytes) {
     line = bytes.utf8_lossy()
     if line.is_blank() { continue }
 
-    reply = session.answer(edit state, edit plans, line)
+    reply = session.answer(edit state, edit plans, edit undo, line)
     Console.print("{reply.text}\n")
     if reply.is_last { return }
   }

@@ -43,6 +43,15 @@ test "blank, mistyped and refused lines don't change how the game goes on" with 
   })
 }
 
+test "a slip is taken back, but not one that ended the game" with scenarios {
+  with_tool(() => {
+    expect transcript("--seed 1", "g\ns 90 cows\n\nundo\n")
+      .contains("You take back: sell 90 cows\n")
+    sell_all = "g\nkeep 0 cows\nkeep 0 bulls\nkeep 0 calves\n"
+    expect transcript("--seed 1", sell_all + "undo\n") == transcript("--seed 1", sell_all)
+  })
+}
+
 test "a wrong option is refused" with scenarios {
   with_tool(() => {
     expect run_command(each("--years 0", "--seed north", "extra")).exit_code == 2

@@ -2,9 +2,10 @@
 import ./game { Game }
 import ./plan { Plans }
 import ./session
+import ./undo { Undo }
 import ./views
 
-pub data Player { state: Game, plans: Plans = Plans(), is_done: Bool = false }
+pub data Player { state: Game, plans: Plans = Plans(), undo: Undo = Undo(), is_done: Bool = false }
 
 pub fn Player.new(seed: Int, years: game.Years = 10) -> Player {
   Player { state: Game(seed, years) }
@@ -15,7 +16,7 @@ pub fn Player.say(edit self, commands: Str) -> Text {
   var text = ""
   for line in commands.split(';') {
     expect not @is_done
-    reply = session.answer(edit @state, edit @plans, line)
+    reply = session.answer(edit @state, edit @plans, edit @undo, line)
     @is_done = reply.is_last
     text = reply.text
   }

@@ -7,6 +7,7 @@ import ./places { Place }
 import ./plan { Plans }
 import ./report
 import ./trouble
+import ./undo { Undo }
 import ./views
 
 pub data Reply { text: Text, is_last: Bool = false }
@@ -26,6 +27,7 @@ const help = """
   next (n)            play to the end of the season, or until there's new trouble
   week (w)            play one week
   year (y)            play to the end of autumn-summer, with every report, or until there's new trouble
+  undo                take back your last command that changed the game, at no cost
   range (r)           every pasture's reindeer, food and snow
   look (l) PASTURE    one pasture, and the layers of its snow
   map                 how the pastures lie
@@ -94,10 +96,10 @@ spec fn is_obeyed(wish: Command, state: Game) -> Bool {
   wish is :order(order) and state.allows(order)
 }
 
-pub fn answer(edit state: Game, edit plans: Plans, line: Str) -> Reply {
+pub fn answer(edit state: Game, edit plans: Plans, edit undo: Undo, line: Str) -> Reply {
   // A line that isn't understood changes nothing, and nor does a look or an order that's refused.
   claim if command.parse(line) returns wish {
-    identical(state, old state) or passes_time(wish) or is_obeyed(wish, old state)
+    identical(state, old state) or passes_time(wish) or is_obeyed(wish, old state) or wish == :undo
   } else {
     identical(state, old state) and identical(plans, old plans) and not result.is_last
   }
@@ -115,7 +117,7 @@ pub fn answer(edit state: Game, edit plans: Plans, line: Str) -> Reply {
   // Nothing that's typed brings back a plan that was given or skipped.
   claim plans.last_taken >= old plans.last_taken
   claim if command.parse(line) returns wish and wish == :skip { plans.due(state.week).is_empty() }
-  claim every follow_plan(then, orders, _) returned _ {
+  claim every follow_plan(then, _, orders, _) returned _ {
     orders.is_empty() or then.week.number <= plans.last_taken
   }
 
@@ -124,7 +126,7 @@ pub fn answer(edit state: Game, edit plans: Plans, line: Str) -> Reply {
 
   wish = command.parse(line) catch e { return Reply { text: e.advice } }
   text: Text = match wish {
-    :order(order) => carry_out(edit state, order) catch refusal { explain(refusal, state) }
+    :order(order) => give(edit state, edit undo, order)
     :plan(season, orders) => {
       plans.set(season, orders)
       list_plans(plans)
@@ -134,9 +136,13 @@ pub fn answer(edit state: Game, edit plans: Plans, line: Str) -> Reply {
       skipped = plans.take_due(state.week)
       if skipped.is_empty() { "No orders are due." } else { "You skip the plan this year." }
     }
-    :next => play(edit state, edit plans, :season)
-    :week => play(edit state, edit plans, :week)
-    :year => play(edit state, edit plans, :year)
+    :undo => match undo.take_back(edit state) {
+      some(spelled) => "You take back: {spelled}\n\n{overview(state, plans)}"
+      none => "There's nothing that you can take back."
+    }
+    :next => play(edit state, edit plans, edit undo, :season)
+    :week => play(edit state, edit plans, edit undo, :week)
+    :year => play(edit state, edit plans, edit undo, :year)
     :range => overview(state, plans)
     :look(place) => views.look(state, place)
     :map => views.map(state)
@@ -170,14 +176,14 @@ fn Span.ends_with(self, week: Week) -> Bool {
 }
 
 // Returns what happened, and then the overview, unless the game is over.
-fn play(edit state: Game, edit plans: Plans, span: Span) -> Text {
+fn play(edit state: Game, edit plans: Plans, edit undo: Undo, span: Span) -> Text {
   claim regrew_slowly(old state, state)
   claim never uses Game.obey except [follow_plan]
 
   // What's followed is the whole plan that's due, and no week's is followed twice.
-  claim before follow_plan(now, orders, _) {
+  claim before follow_plan(now, _, orders, _) {
     orders == (old plans).due(now.week)
-      and every follow_plan(earlier, _, _) returned _ { earlier.week.number < now.week.number }
+      and every follow_plan(earlier, _, _, _) returned _ { earlier.week.number < now.week.number }
   }
 
   var shown = List<Text>()
@@ -188,12 +194,13 @@ fn play(edit state: Game, edit plans: Plans, span: Span) -> Text {
     invariant identical(plans.by_season, old plans.by_season)
     invariant plans.last_taken == old plans.last_taken
       or old plans.last_taken < plans.last_taken < state.week.number
-    invariant every follow_plan(then, orders, _) returned _ {
+    invariant every follow_plan(then, _, orders, _) returned _ {
       then.week.number < state.week.number
         and (orders.is_empty() or then.week.number <= plans.last_taken)
     }
 
-    if not follow_plan(edit state, plans.take_due(state.week), edit shown) { break }
+    if not follow_plan(edit state, edit undo, plans.take_due(state.week), edit shown) { break }
+    undo.forget()
     if not pass_weeks(edit state, span, edit shown) { break }
   }
 
@@ -202,7 +209,7 @@ fn play(edit state: Game, edit plans: Plans, span: Span) -> Text {
 }
 
 // Gives the orders in turn, and returns whether play can go on.
-fn follow_plan(edit state: Game, orders: [Order], edit shown: List<Text>) -> Bool {
+fn follow_plan(edit state: Game, edit undo: Undo, orders: [Order], edit shown: List<Text>) -> Bool {
   claim state.week == old state.week
   claim before Game.obey(_, order) { orders.get(Game.obey.calls.size) == order }
   claim if result { Game.obey.calls.size == orders.size }
@@ -216,7 +223,7 @@ fn follow_plan(edit state: Game, orders: [Order], edit shown: List<Text>) -> Boo
   var lines = List<Text>(), is_cut_short = false
   for order in orders {
     lines.push("Plan: {command.spell(order)}")
-    said = carry_out(edit state, order) catch refusal {
+    said = carry_out(edit state, edit undo, order) catch refusal {
       is_cut_short = interrupts_plan(refusal)
       explain(refusal, state)
     }
@@ -261,10 +268,19 @@ fn pass_weeks(edit state: Game, span: Span, edit shown: List<Text>) -> Bool {
   }
 }
 
+// Gives an order that was typed by hand, which can then be taken back.
+fn give(edit state: Game, edit undo: Undo, order: Order) -> Text {
+  before = copy state
+  said = carry_out(edit state, edit undo, order) catch refusal { return explain(refusal, state) }
+  undo.remember(command.spell(order), before)
+  said
+}
+
 // Fails with the refusal, if the order is refused.
-fn carry_out(edit state: Game, order: Order) -> Text {
+fn carry_out(edit state: Game, edit undo: Undo, order: Order) -> Text {
   known = trouble.of(state)
   outcome = state.obey(order)
+  undo.forget()
   var lines: List<Text> = [confirm(outcome, state)]
   if not state.is_over() { lines.append(warnings(state, known)) }
   lines.join("\n")

@@ -5,8 +5,8 @@ import ./animal
 import ./feed
 
 fn answer_unplanned(edit state: Game, line: Str) -> Reply {
-  var plans = Plans()
-  answer(edit state, edit plans, line)
+  var plans = Plans(), undo = Undo()
+  answer(edit state, edit plans, edit undo, line)
 }
 
 // Types each of these commands, and returns the last answer.

@@ -1,0 +1,26 @@
+// The one command that the player can take back. It's kept apart from the game, so that a game
+// without undo can't depend on it, and it leaves out the plans, so that plan and skip stand.
+import ./game { Game }
+
+// A command that changed the game, spelled in full, and the game just before it, luck included.
+pub data Change { command: Text, before: Game }
+
+pub type Undo { pub readonly last: Change? = none }
+
+pub fn Undo.new() -> Undo { Undo {} }
+
+pub fn Undo.remember(edit self, command: Str, take before: Game) {
+  @last = Change { command, before }
+}
+
+// A change that can't be taken back also puts the one before it out of reach.
+pub fn Undo.forget(edit self) { @last = none }
+
+// Returns the command that was taken back, if any.
+pub fn Undo.take_back(edit self, edit state: Game) -> Text? {
+  change = try @last.take()
+  if state.is_over() { return none }
+
+  state = change.before
+  change.command
+}
