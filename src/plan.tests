@@ -67,6 +67,14 @@ test "a skip with nothing due doesn't drop a plan that's made afterward" {
   expect player.say("plan autumn buy 1; week").starts_with("Plan: buy 1\nYou pay 170 kr.")
 }
 
+test "taking one season's plan leaves an earlier season's due" {
+  var plans = Plans()
+  for season in Season.all { plans.set(season, [:gather]) }
+  expect plans.take_due(Week { number: 7 }) == [:gather]
+  expect plans.take_due(Week { number: 0 }) == [:gather]
+  expect plans.due(Week { number: each(0, 7) }).is_empty()
+}
+
 test "orders that aren't needed don't interrupt a plan" {
   var player = Player(1)
   shown = player.say("gather; plan autumn m b, g, keep 200 cows, stock 0, buy 1; next")

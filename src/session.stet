@@ -115,10 +115,10 @@ pub fn answer(edit state: Game, edit plans: Plans, edit undo: Undo, line: Str) -
   }
 
   // Nothing that's typed brings back a plan that was given or skipped.
-  claim plans.last_taken >= old plans.last_taken
+  claim plans.taken.has_all(old plans.taken)
   claim if command.parse(line) returns wish and wish == :skip { plans.due(state.week).is_empty() }
   claim every follow_plan(then, _, orders, _) returned _ {
-    orders.is_empty() or then.week.number <= plans.last_taken
+    orders.is_empty() or plans.taken.has(then.week.number)
   }
 
   // Whatever is typed, lichen comes back no faster than the weeks pass.
@@ -192,11 +192,14 @@ fn play(edit state: Game, edit plans: Plans, edit undo: Undo, span: Span) -> Tex
 
     // Only the plans of weeks that have passed were taken.
     invariant identical(plans.by_season, old plans.by_season)
-    invariant plans.last_taken == old plans.last_taken
-      or old plans.last_taken < plans.last_taken < state.week.number
+    invariant plans.taken.has_all(old plans.taken)
+    invariant every number in plans.taken {
+      (old plans.taken).has(number) or number < state.week.number
+    }
+
     invariant every follow_plan(then, _, orders, _) returned _ {
       then.week.number < state.week.number
-        and (orders.is_empty() or then.week.number <= plans.last_taken)
+        and (orders.is_empty() or plans.taken.has(then.week.number))
     }
 
     if not follow_plan(edit state, edit undo, plans.take_due(state.week), edit shown) { break }
