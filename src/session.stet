@@ -27,7 +27,7 @@ const help = """
   next (n)            play to the end of the season, or until there's new trouble
   week (w)            play one week
   year (y)            play to the end of autumn-summer, with every report, or until there's new trouble
-  undo                take back your last command that changed the game, at no cost
+  undo                take back your last command that changed the game, within the limits below
   range (r)           every pasture's reindeer, food and snow
   look (l) PASTURE    one pasture, and the layers of its snow
   map                 how the pastures lie
@@ -43,6 +43,11 @@ const help = """
   refusal drops the rest, and stops you before the week. So does a new trouble that the plan leaves.
   Once given, cut short or skipped, it isn't due until next year, even if you replace it.
   If a season's last week brings new trouble, year stops after the report, before the new season's plan.
+
+  undo is free, and puts things as they were, luck included. It goes back one step, and can't be undone.
+  It takes back any order that you typed, unless that ended the game. It takes back a next, week or year
+  only if that gave no plan and left no mat any thinner. Most weeks of grazing do thin one, so they stand.
+  It passes over lines that changed nothing, and over plan and skip, whose work stands.
   """
 
 pub fn welcome(state: Game) -> Text {
@@ -165,7 +170,11 @@ spec fn regrew_slowly(before: Game, after: Game) -> Bool {
 }
 
 // How far a command plays, if nothing stops it.
-type Span = week | season | year
+table Span | command: Str {
+  week     | "week"
+  season   | "next"
+  year     | "year"
+}
 
 fn Span.ends_with(self, week: Week) -> Bool {
   match self {
@@ -186,7 +195,8 @@ fn play(edit state: Game, edit plans: Plans, edit undo: Undo, span: Span) -> Tex
       and every follow_plan(earlier, _, _, _) returned _ { earlier.week.number < now.week.number }
   }
 
-  var shown = List<Text>()
+  before = copy state
+  var shown = List<Text>(), has_given_plan = false
   loop {
     invariant regrew_slowly(old state, state)
 
@@ -202,10 +212,16 @@ fn play(edit state: Game, edit plans: Plans, edit undo: Undo, span: Span) -> Tex
         and (orders.is_empty() or plans.taken.has(then.week.number))
     }
 
-    if not follow_plan(edit state, edit undo, plans.take_due(state.week), edit shown) { break }
+    due = plans.take_due(state.week)
+    if not due.is_empty() { has_given_plan = true }
+    if not follow_plan(edit state, edit undo, due, edit shown) { break }
+
     undo.forget()
     if not pass_weeks(edit state, span, edit shown) { break }
   }
+
+  // Going back to before a plan would make it due for a second time.
+  if not has_given_plan { undo.remember(span.command, before) }
 
   if not state.is_over() { shown.push(overview(state, plans)) }
   shown.join("\n\n")

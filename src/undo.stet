@@ -1,6 +1,7 @@
 // The one command that the player can take back. It's kept apart from the game, so that a game
 // without undo can't depend on it, and it leaves out the plans, so that plan and skip stand.
 import ./game { Game }
+import ./places { Place }
 
 // A command that changed the game, spelled in full, and the game just before it, luck included.
 pub data Change { command: Text, before: Game }
@@ -19,8 +20,13 @@ pub fn Undo.forget(edit self) { @last = none }
 // Returns the command that was taken back, if any.
 pub fn Undo.take_back(edit self, edit state: Game) -> Text? {
   change = try @last.take()
-  if state.is_over() { return none }
+  if state.is_over() or has_lost_lichen(change.before, state) { return none }
 
   state = change.before
   change.command
+}
+
+// Lost lichen may only come back by growing, so weeks that cost a mat any can't be taken back.
+fn has_lost_lichen(before: Game, after: Game) -> Bool {
+  Place.all.any(place => after.pasture(place).lichen < before.pasture(place).lichen)
 }

@@ -107,6 +107,50 @@ test "grazed lichen isn't brought back, and nor is the order before the grazing"
   expect player.say("range") == overview
 }
 
+test "a little trampling is enough to make a week stand" {
+  var player = Player(1)
+  expect player.say("week").contains("Birchvale   345   179 t  59%")
+  expect player.say("undo") == nothing
+}
+
+test "weeks that thinned no mat are taken back whole, and go the same way again" {
+  (typed, spelled) = each(("w", "week"), ("n", "next"), ("y", "year"))
+  var player = Player(1)
+  overview = player.say("buy 55; feed full; range")
+  played = player.say(typed)
+  expect player.say("undo") == taken_back(spelled) + overview
+  expect player.say("undo") == nothing
+  expect player.say(typed) == played
+}
+
+test "weeks that gave a plan stand, even if they thinned no mat" {
+  var player = Player(1)
+  shown = player.say(
+    "buy 55; feed full; plan {each("autumn", "autumn-winter")} {each("buy 1", "stock 0")}; year"
+  )
+  expect shown.contains("Plan: ")
+  expect player.say("undo") == nothing
+}
+
+test "a skip after weeks that are taken back drops its own plan, and no other" {
+  var player = Player(1)
+  expect player.say("buy 55; feed full; plan autumn-winter buy 2; next; skip; undo")
+    .starts_with(taken_back("next"))
+
+  shown = player.say("plan autumn buy 1; next")
+  expect shown.starts_with("Plan: buy 1\n") and not shown.contains("Plan due")
+  expect player.date() == "Year 1 of 10, autumn-winter, week 1 of 8."
+}
+
+test "the help says what undo takes back" {
+  var player = Player(1)
+  expect_in_order(player.say("help"), [
+    "\nundo  ",
+    "any order that you typed",
+    "next, week or year\nonly if",
+  ])
+}
+
 test "a plan that carried out an order isn't taken back, even if it stopped before the week" {
   orders = each("buy 1, sell 1 cow", "feed topup, sell 1 cow", "buy 60")
   var player = Player(1)
