@@ -126,8 +126,41 @@ pub fn answer(edit state: Game, edit plans: Plans, edit undo: Undo, line: Str) -
     orders.is_empty() or plans.taken.has(then.week.number)
   }
 
-  // Whatever is typed, lichen comes back no faster than the weeks pass.
-  claim regrew_slowly(old state, state)
+  // Whatever is typed, lichen comes back no faster than the weeks pass. Only undo can turn them
+  // back, and it adds to no mat.
+  claim if command.parse(line) returns wish and wish == :undo {
+    every place: Place {
+      state.pasture(place).lichen <= (old state).pasture(place).lichen
+    }
+  } else {
+    regrew_slowly(old state, state)
+  }
+
+  // Undo goes back one step, to just before the last command that changed the game.
+  claim if command.parse(line) returns wish {
+    match wish {
+      :undo => undo.last is none
+        and identical(plans, old plans)
+        and if (old undo).is_possible(old state) {
+          (old undo).leads_to(state)
+        } else {
+          identical(state, old state)
+        }
+      :order(_) if is_obeyed(wish, old state) =>
+        undo.leads_to(old state) and (undo.is_possible(state) or state.is_over())
+      :next | :week | :year => undo.last is none
+        or (undo.leads_to(old state) and identical(plans, old plans))
+        or (identical(undo, old undo) and identical(state, old state))
+      else => identical(undo, old undo)
+    }
+  } else {
+    identical(undo, old undo)
+  }
+
+  // Undo doesn't reopen a game that has ended.
+  claim if command.parse(line) returns wish and wish == :undo and (old state).is_over() {
+    result.is_last
+  }
 
   wish = command.parse(line) catch e { return Reply { text: e.advice } }
   text: Text = match wish {
@@ -189,6 +222,11 @@ fn play(edit state: Game, edit plans: Plans, edit undo: Undo, span: Span) -> Tex
   claim regrew_slowly(old state, state)
   claim never uses Game.obey except [follow_plan]
 
+  // Only weeks that gave no plan are remembered, and any other change leaves nothing to take back.
+  claim undo.last is none
+    or (undo.leads_to(old state) and identical(plans, old plans))
+    or (identical(undo, old undo) and identical(state, old state))
+
   // What's followed is the whole plan that's due, and no week's is followed twice.
   claim before follow_plan(now, _, orders, _) {
     orders == (old plans).due(now.week)
@@ -199,6 +237,8 @@ fn play(edit state: Game, edit plans: Plans, edit undo: Undo, span: Span) -> Tex
   var shown = List<Text>(), has_given_plan = false
   loop {
     invariant regrew_slowly(old state, state)
+    invariant has_given_plan or identical(plans, old plans)
+    invariant undo.last is none or (identical(undo, old undo) and identical(state, old state))
 
     // Only the plans of weeks that have passed were taken.
     invariant identical(plans.by_season, old plans.by_season)
@@ -232,6 +272,7 @@ fn follow_plan(edit state: Game, edit undo: Undo, orders: [Order], edit shown: L
   claim state.week == old state.week
   claim before Game.obey(_, order) { orders.get(Game.obey.calls.size) == order }
   claim if result { Game.obey.calls.size == orders.size }
+  claim undo.last is none or (identical(undo, old undo) and identical(state, old state))
 
   // No order follows the end of the game.
   claim before Game.obey(now, _) { not now.is_over() or (old state).is_over() }

@@ -17,8 +17,22 @@ pub fn Undo.remember(edit self, command: Str, take before: Game) {
 // A change that can't be taken back also puts the one before it out of reach.
 pub fn Undo.forget(edit self) { @last = none }
 
+pub spec fn Undo.is_possible(self, state: Game) -> Bool {
+  @last is some(change) and not state.is_over() and every place: Place {
+    change.before.pasture(place).lichen <= state.pasture(place).lichen
+  }
+}
+
+pub spec fn Undo.leads_to(self, state: Game) -> Bool {
+  @last is some(change) and identical(change.before, state)
+}
+
 // Returns the command that was taken back, if any.
 pub fn Undo.take_back(edit self, edit state: Game) -> Text? {
+  claim (result is not none) == (old self).is_possible(old state)
+  claim if result is none { identical(state, old state) } else { (old self).leads_to(state) }
+  claim @last is none
+
   change = try @last.take()
   if state.is_over() or has_lost_lichen(change.before, state) { return none }
 
