@@ -27,8 +27,17 @@ Type one command on each line. The first year comes with advice for each season.
 | `plan SEASON none`, `plan`, `skip` | Removes a plan, lists them all, or drops the one that's due for this year |
 | `next`, `week` | Plays to the season's report, stopping early for new trouble, or plays one week |
 | `year` | Plays to the end of autumn-summer, with every report, stopping early for new trouble |
+| `undo` | Takes back your last command that changed the game, within the limits below |
 | `range`, `map`, `look PASTURE` | Shows the pastures, how they lie, or one of them and its snow |
 | `prices`, `goals`, `help`, `quit` | |
+
+`undo` is free, and puts things as they were, luck included. It goes back one step, and can't itself
+be taken back. It passes over lines that changed nothing, and over `plan` and `skip`, whose work
+stands. Unless the game has ended, it takes back:
+- any order that you typed.
+- a `next`, `week` or `year`, but only if it gave no plan and left no mat any thinner. Lichen comes
+  back only by growing, and a plan is given only once a year. Most weeks of grazing do thin a mat, and
+  then there's nothing to take back, so mend a slip before you play on.
 
 A plan is given each year as you play its season's first week. If an order can't be carried out, or
 the plan leaves a new trouble, you stop to rethink it. So you can set the round once, and then type
@@ -68,11 +77,11 @@ It ends with the snow that the herd is standing on:
   whatever the ration.
 - **Lichen.** No order changes a pasture. Whatever is typed, a mat gains at most 0.2% of its best
   for each week that passes, and nothing outside the four growing seasons. In those seasons, each
-  week does add to a mat that's under 90% and has no animals on it.
+  week does add to a mat that's under 90% and has no animals on it. `undo` adds to no mat.
 - **The head count** always equals the last report's, plus births and strays found, less sales,
   deaths and strays lost. Each report's figures lead from the previous count to the new one. A sale
   is booked for the number ordered. Births are booked only at the calving, one for each cow that
-  gives birth.
+  gives birth. A report or a sale that's taken back no longer counts.
 - **Orders.** An order is obeyed, once, unless one of the game's reasons for refusing it applies. A
   move takes the camp and the animals at it, and a ration is set as ordered. The answer to a refused
   order, a line that isn't understood or a look at the range changes nothing. `keep`, `stock` and
@@ -82,7 +91,12 @@ It ends with the snow that the herd is standing on:
   didn't type are those of a plan that's due, in its season's first week. They're given in turn, once
   each, and none after the game has ended. Once a week's plan is given, cut short or skipped, nothing
   that you type makes one due in that week again. A line that isn't understood keeps the old plans.
-- **Debt.** The trader takes the herd just when the family owes over 8,000 kr as winter begins.
+- **Undo.** Any order that you type and that's obeyed can be taken back, unless it ends the game.
+  `undo` either leaves the game alone, or puts all of it, luck included, as it was just before the last
+  command that changed it. It leaves nothing more to take back, changes no plan and reopens no game
+  that has ended. Looks, refused orders, `plan`, `skip` and lines that aren't understood don't change
+  what it would take back.
+ The trader takes the herd just when the family owes over 8,000 kr as winter begins.
 - **The verdict.** The ending says "You win." just when you reach the handover with all five goals
   met, so never with a ruined pasture, and otherwise "You lose." You reach the handover once the
   years are up, if you have animals left and the trader hasn't taken them.
@@ -115,6 +129,9 @@ Passing either would stop the game, but no game is played for that long.
 - That a plan is kept as you typed it and comes due every year, and which refusals and troubles stop it.
 - That a game played by plans and `year` is the one that you'd get by typing the same orders. Tests
   compare its words, herd, purse, store and pastures with those of a player who types it all by hand.
+- That `undo` does take back weeks that gave no plan and thinned no mat, passes over a plan that
+  stopped with nothing carried out, and names the command. Tests compare a game that has `undo` in it
+  with one in which those commands were never typed.
 - The printed text, including the warnings, each pasture's effort, the share of lichen that a look
   gives, and that the head count adds up.
 - That the libraries which read lines and lay out tables don't crash, even on a 10 MB line or on
