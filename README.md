@@ -73,30 +73,29 @@ It ends with the snow that the herd is standing on:
   harder.
 - **Food.** A meal is no more than the pasture and the feed store hold, and is taken out of them.
   The animals on a pasture live on their share of that meal and no more, and only those at the camp
-  get feed. On a thick enough mat, they get all that the snow lets them reach until they're full,
-  whatever the ration.
-- **Lichen.** No order changes a pasture. Whatever is typed, a mat gains at most 0.2% of its best
-  for each week that passes, and nothing outside the four growing seasons. In those seasons, each
+  get feed. On a mat of 40% or more that holds a week's food for them, they get all that the snow
+  lets them reach until they're full, whatever the ration.
+- **Lichen.** No order changes a pasture. Whatever is typed, a mat gains at most 0.2% of a full mat
+  for each week that passes, and only from spring-summer to autumn. In those four seasons, each
   week does add to a mat that's under 90% and has no animals on it. `undo` adds to no mat.
 - **The head count** always equals the last report's, plus births and strays found, less sales,
   deaths and strays lost. Each report's figures lead from the previous count to the new one. A sale
   is booked for the number ordered. Births are booked only at the calving, one for each cow that
   gives birth. A report or a sale that's taken back no longer counts.
 - **Orders.** An order is obeyed, once, unless one of the game's reasons for refusing it applies. A
-  move takes the camp and the animals at it, and a ration is set as ordered. The answer to a refused
-  order, a line that isn't understood or a look at the range changes nothing. `keep`, `stock` and
-  `move A or B` are obeyed just when the sale, purchase or move that they come to would be, and then
-  sell that many, buy that much or go to that pasture.
-- **Plans.** Making, listing or skipping a plan leaves the game as it was. The only orders that you
-  didn't type are those of a plan that's due, in its season's first week. They're given in turn, once
-  each, and none after the game has ended. Once a week's plan is given, cut short or skipped, nothing
-  that you type makes one due in that week again. A line that isn't understood keeps the old plans.
-- **Undo.** Any order that you type and that's obeyed can be taken back, unless it ends the game.
-  `undo` either leaves the game alone, or puts all of it, luck included, as it was just before the last
-  command that changed it. It leaves nothing more to take back, changes no plan and reopens no game
-  that has ended. Looks, refused orders, `plan`, `skip` and lines that aren't understood don't change
-  what it would take back.
- The trader takes the herd just when the family owes over 8,000 kr as winter begins.
+  move takes the camp and the animals at it, and a ration is set as ordered. `keep`, `stock` and
+  `move A or B` are obeyed or refused like the sale, purchase or move that they stand for. A refused
+  order, a look or a line that isn't understood leaves the game as it was.
+- **Plans.** Making, listing or skipping a plan costs nothing. The only orders that you didn't type
+  are those of a plan that's due, in its season's first week. They're given in turn, once each, and
+  stop if one of them ends the game. Once a plan is given or cut short, nothing that you type makes
+  one due in that week again, even `undo`. A line that isn't understood keeps the old plans.
+- **Undo.** An order that you type and that's obeyed can be taken back straight afterward, unless it
+  ends the game. `undo` either leaves the game alone, or puts it back as it was just before the last
+  command that changed it, luck included. It never puts plans back. It goes one step only, and reopens
+  no game that has ended. Looks, refused orders, `plan`, `skip` and lines that aren't understood don't
+  change what it would take back.
+- **Debt.** The trader takes the herd just when the family owes over 8,000 kr as winter begins.
 - **The verdict.** The ending says "You win." just when you reach the handover with all five goals
   met, so never with a ruined pasture, and otherwise "You lose." You reach the handover once the
   years are up, if you have animals left and the trader hasn't taken them.
@@ -106,12 +105,14 @@ It ends with the snow that the herd is standing on:
   apart from the totals that are checked at run time.
 
 ## Where the proofs stop
-- Digging and meals are followed as far as each animal's condition once it has eaten, and the week
-  has no other route to a meal. That the rest of the week leaves its condition alone is only tested.
+- Digging and meals are proved up to each animal's condition just after it eats, and it gets no other
+  meal that week. That the rest of the week leaves its condition alone is only tested.
+- What an order does to the game is proved. That play then goes on from the changed game is only
+  tested, whether you typed the order or planned it.
 - The proofs take the week's weather, the calendar and the tables of snow, pastures and animals as
   given. Those are tested, or are the game's own choices.
-- They start from the command that a line was read as, and end at the figures that are to be
-  printed. Of the game's words, only the verdict's are proved.
+- The proofs start from the command that a line was read as, and end at the figures that are to
+  be printed. Of the game's words, only the verdict's are proved.
 
 ## What's checked at run time
 The purse has room for ten trillion crowns, and the counts of weeks, animals and kilograms for 2^56.
@@ -127,6 +128,7 @@ Passing either would stop the game, but no game is played for that long.
 - Which command a line is read as, how far `next`, `week` and `year` play, and that blank lines are
   ignored.
 - That a plan is kept as you typed it and comes due every year, and which refusals and troubles stop it.
+- That a skipped plan stays skipped for the year, and that no plan is begun once the game has ended.
 - That a game played by plans and `year` is the one that you'd get by typing the same orders. Tests
   compare its words, herd, purse, store and pastures with those of a player who types it all by hand.
 - That `undo` does take back weeks that gave no plan and thinned no mat, passes over a plan that
