@@ -53,3 +53,40 @@ caught all three, so README.md now calls those parts only tested.
 - `give` throws away the result of a typed order.
 - `skip` deletes the season's plan without recording the week, so a new plan is due in it at once.
 - `pass_weeks` plays on after the game has ended, so a later season's plan can be given.
+
+## 2027-01-08, at 1f74a14 (the range, the herd and the printed figures)
+**No new bug found.** The review above tried `undo` and plans, so this one looked at the rest. That
+review's bug is still there. `;` parts the lines, and each input is a new game.
+
+### For the owner to decide
+These follow README.md, NOTES.md or a ticket, but could hurt a player.
+1. **`next` and `year` let the herd go hungry for months on `hard` snow.** Nothing warns until the
+   animals dig up less than half of their food, or one in ten is starving. With `--seed 54`,
+   `g; sell 90 calves; n; m p; y` plays on through winter, whose report has `down 31` and one starved.
+   It stops in week 7 of spring-winter at `thin (35)`, down from `fat (87)`.
+2. **`move A or B` takes nearly locked snow over easy digging, for 1% of mat.** With `--seed 32`,
+   `g; sell 90 calves; n; m p; n; n; m l or r` goes to Lakemoor, 61% and `severe (921)`, and not to
+   Ravenwood, 60% and `easy (395)`. It warns after the move, which `undo` can't take back in a plan.
+3. **Nothing warns of a rut with no bulls.** With `--seed 1`, `g; keep 0 bulls; keep 40 calves; n; m p; y`
+   plays the whole year, and no calf is born. The only sign is that the reports leave out "cows in calf".
+4. **The years of rest can fall short, since drifting animals graze there too.** NOTES.md says that they
+   assume no grazing, but the report doesn't. After one autumn and autumn-winter on Gullcape, `look`
+   typically gave 8 years. For a careful herder who never camped there again, it took a median of 8.8
+   and up to 11.6 (the 34 of 40 seeds in which it was back before the game ended).
+5. **The game ends when the last animal strays**, though a gathering might find it. With `--seed 10`,
+   `g; keep 0 bulls; keep 0 calves; keep 1 cow; y; y` ends in week 7 of winter, and charges the whole
+   season's living. It only matters to a herd that's almost gone.
+
+### What else was tried
+- 2,000 games of random orders, played week by week, a quarter with herds of under ten. In all 32,000
+  reports, the causes added up to the deaths. Wherever the game went on, the calves, condition and years
+  of rest agreed with the overview and `look`. The warnings about snow and scattering matched `range`,
+  the debt warning was up in the week before every bankruptcy, and `move A or B` picked by its rule.
+- 400 ten-year games by a careful herder, who won 236, and eight of 300 years (under 2 s each). No mat
+  grew in a cold season or shrank while LOCKED, calves came only in spring, and every three years had a
+  storm. A usual winter pasture locked in 35% of years, as the welcome says, and both did in 25%.
+- A real terminal with an arrow key and Ctrl-D, a driver that waits for each reply through pipes, and
+  the game piped into itself. A byte-order mark, tabs, no-break spaces, `1,000`, no last line break and
+  a 300 MB line. Input that's closed or a folder, and a full disk for output, each end with a message.
+
+As the issue asked, what README.md calls proved wasn't checked again.
