@@ -101,6 +101,16 @@ spec fn is_obeyed(wish: Command, state: Game) -> Bool {
   wish is :order(order) and state.allows(order)
 }
 
+spec fn goes_bankrupt(before: Game, after: Game) -> Bool {
+  not before.is_over() and after.ending() == game.Ending.bankrupt
+}
+
+spec fn is_warned_in_last_week(state: Game) -> Bool {
+  state.week.season() == :autumn_winter
+    and state.week.ends_season()
+    and trouble.of(state).has(:debt)
+}
+
 pub fn answer(edit state: Game, edit plans: Plans, edit undo: Undo, line: Str) -> Reply {
   // A line that isn't understood changes nothing, and nor does a look or an order that's refused.
   claim if command.parse(line) returns wish {
@@ -161,6 +171,10 @@ pub fn answer(edit state: Game, edit plans: Plans, edit undo: Undo, line: Str) -
   claim if command.parse(line) returns wish and wish == :undo and (old state).is_over() {
     result.is_last
   }
+
+  // The trader only takes the herd on a command that's typed in the last week of autumn-winter,
+  // with the debt warning up.
+  claim if goes_bankrupt(old state, state) { is_warned_in_last_week(old state) }
 
   wish = command.parse(line) catch e { return Reply { text: e.advice } }
   text: Text = match wish {
