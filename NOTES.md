@@ -20,6 +20,8 @@
    same weeks.
 10. A season's plan is given at most once a year, however often play stops.
 11. Making, listing or skipping a plan costs nothing.
+12. The trader only takes my herd on a command that I typed in the last week of autumn-winter, with the
+    debt warning up.
 
 ## Other rules that a player would notice
 - A generation is ten years, unless the player asks for another length.
@@ -78,7 +80,8 @@
   order leaves a trouble that wasn't there before the first.
 - An order that sells the last animal ends the game at once, even in the middle of a plan.
 - Once the weeks are passing, `next` only stops for a trouble that wasn't there before the first of
-  them, after any plan was given.
+  them, after any plan was given. The one exception is the debt warning, which always stops it before
+  the last week of autumn-winter, with the usual line about trouble. `week` never has that line.
 - `year` is `next` repeated to the end of autumn-summer, so what's new is judged afresh each season. It
   prints every report, but an overview only where it stops. It also stops after a report, before the
   new season's plan, if the season's last week left a new trouble. The year's last report has no line

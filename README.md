@@ -31,6 +31,9 @@ Type one command on each line. The first year comes with advice for each season.
 | `range`, `map`, `look PASTURE` | Shows the pastures, how they lie, or one of them and its snow |
 | `prices`, `goals`, `help`, `quit` | |
 
+If the debt warning is up, however old it is, `next` and `year` stop before the last week of
+autumn-winter. That's your last chance to sell. Typed in that week, they play it.
+
 `undo` is free, and puts things as they were, luck included. It goes back one step, and can't itself
 be taken back. It passes over lines that changed nothing, and over `plan` and `skip`, whose work
 stands. Unless the game has ended, it takes back:
@@ -95,7 +98,8 @@ It ends with the snow that the herd is standing on:
   command that changed it, luck included. It never puts plans back. It goes one step only, and reopens
   no game that has ended. Looks, refused orders, `plan`, `skip` and lines that aren't understood don't
   change what it would take back.
-- **Debt.** The trader takes the herd just when the family owes over 8,000 kr as winter begins.
+- **Debt.** The trader takes the herd just when the family owes over 8,000 kr as winter begins. That
+  only happens on a command that you typed in the last week of autumn-winter, with the debt warning up.
 - **The verdict.** The ending says "You win." just when you reach the handover with all five goals
   met, so never with a ruined pasture, and otherwise "You lose." You reach the handover once the
   years are up, if you have animals left and the trader hasn't taken them.

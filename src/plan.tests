@@ -245,9 +245,12 @@ test "a trouble in the year's last week needs no line" {
 
 test "year ends with the game, when the trader takes the herd" {
   var player = Player(1)
-  shown = player.say("buy 76; feed off; move pineheath; year")
+  warned = player.say("buy 76; feed off; move pineheath; year")
+  expect reports_and_overviews(warned) == (1, 1) and warned.contains(trouble_line)
+
+  shown = player.say("year")
   expect player.is_done and shown.contains("The trader takes the herd.")
-  expect reports_and_overviews(shown) == (2, 0) and not shown.contains("trouble")
+  expect reports_and_overviews(shown) == (1, 0) and not shown.contains("trouble")
 }
 
 test "the help names the new commands, and its sample plan is understood" {
@@ -261,7 +264,7 @@ test "the help names the new commands, and its sample plan is understood" {
 }
 
 // A slow model, from the ticket's words. This player keeps the round on paper and types it all by
-// hand, using none of plan, skip, year, keep, stock or "or".
+// hand, using none of plan, skip, next, year, keep, stock or "or".
 data Typist {
   player: Player,
   paper: Map<Season, List<Order>> = Map(),
@@ -353,17 +356,35 @@ fn Typist.play(edit self, word: Str) -> Text {
       return text + "You stop to rethink the plan.\n\n" + @overview()
     }
 
-    (year, known) = (@player.state.week.year(), trouble.of(@player.state))
-    said = @player.say(if word == "week" { "week" } else { "next" })
-    if @player.is_done { return text + said }
-
-    news = said.cut_text("  Pasture").0
-    if word != "year" or @player.state.week.year() > year { return text + news + @overview() }
-    if news.starts_with("=== Report") { text.add(news) }
-    if @has_other_trouble(known) {
-      return text + "There's trouble, so you stop before the year's end.\n\n" + @overview()
-    }
+    if not @play_weeks(word, edit text) { return text }
   }
+}
+
+// Types `week` until the season ends or play stops, and returns whether play goes on.
+fn Typist.play_weeks(edit self, word: Str, edit text: Text) -> Bool {
+  (year, known) = (@player.state.week.year(), trouble.of(@player.state))
+  loop {
+    said = @player.say("week")
+    text.add(said.cut_text("  Pasture").0)
+    if @player.is_done { return false }
+
+    has_report = said.starts_with("=== Report")
+    if word == "week" or (word == "next" and has_report) or @player.state.week.year() > year {
+      break
+    }
+
+    is_trader_near = said.contains("autumn-winter, week 8") and said.contains("! Unless you sell")
+    if is_trader_near or @has_other_trouble(known) {
+      span = if word == "next" { "season" } else { "year" }
+      text.add("There's trouble, so you stop before the {span}'s end.\n\n")
+      break
+    }
+
+    if has_report { return true }
+  }
+
+  text.add(@overview())
+  false
 }
 
 type Heads = Int where 0 <= it <= 250

@@ -36,6 +36,9 @@ const help = """
   help (?), quit
   A pasture's first letter is enough to name it.
 
+  If the debt warning is up, however old it is, next and year stop before the last week of autumn-winter.
+  That's your last chance to sell. Typed in that week, they play it.
+
   A plan names its season in full, and has any orders from move to feed, with commas between them:
     plan autumn-winter gather, keep 200 cows, move pineheath or lakemoor
   It's due in that season's first week, and is given when next, week or year is about to play that week.
@@ -173,8 +176,10 @@ pub fn answer(edit state: Game, edit plans: Plans, edit undo: Undo, line: Str) -
   }
 
   // The trader only takes the herd on a command that's typed in the last week of autumn-winter,
-  // with the debt warning up.
-  claim if goes_bankrupt(old state, state) { is_warned_in_last_week(old state) }
+  // with the debt warning up. Undo only puts back a game that the player has already had.
+  claim if goes_bankrupt(old state, state) {
+    is_warned_in_last_week(old state) or (command.parse(line) returns wish and wish == :undo)
+  }
 
   wish = command.parse(line) catch e { return Reply { text: e.advice } }
   text: Text = match wish {
@@ -235,6 +240,7 @@ fn Span.ends_with(self, week: Week) -> Bool {
 fn play(edit state: Game, edit plans: Plans, edit undo: Undo, span: Span) -> Text {
   claim regrew_slowly(old state, state)
   claim never uses Game.obey except [follow_plan]
+  claim if goes_bankrupt(old state, state) { is_warned_in_last_week(old state) }
 
   // Only weeks that gave no plan are remembered, and any other change leaves nothing to take back.
   claim undo.last is none
@@ -253,6 +259,8 @@ fn play(edit state: Game, edit plans: Plans, edit undo: Undo, span: Span) -> Tex
     invariant regrew_slowly(old state, state)
     invariant has_given_plan or identical(plans, old plans)
     invariant undo.last is none or (identical(undo, old undo) and identical(state, old state))
+
+    invariant identical(state, old state) or (state.week.of_season() == 1 and not state.is_over())
 
     // Only the plans of weeks that have passed were taken.
     invariant identical(plans.by_season, old plans.by_season)
@@ -284,6 +292,9 @@ fn play(edit state: Game, edit plans: Plans, edit undo: Undo, span: Span) -> Tex
 // Gives the orders in turn, and returns whether play can go on.
 fn follow_plan(edit state: Game, edit undo: Undo, orders: [Order], edit shown: List<Text>) -> Bool {
   claim state.week == old state.week
+  claim if orders.is_empty() { identical(state, old state) }
+  claim not goes_bankrupt(old state, state)
+  claim if result { not state.is_over() or (old state).is_over() }
   claim before Game.obey(_, order) { orders.get(Game.obey.calls.size) == order }
   claim if result { Game.obey.calls.size == orders.size }
   claim undo.last is none or (identical(undo, old undo) and identical(state, old state))
@@ -324,16 +335,19 @@ table interrupts_plan(refusal: Refusal) -> Bool {
 fn pass_weeks(edit state: Game, span: Span, edit shown: List<Text>) -> Bool {
   claim regrew_slowly(old state, state)
   claim state.week.number > old state.week.number
+  claim if goes_bankrupt(old state, state) { is_warned_in_last_week(old state) }
+  claim if result { state.week.of_season() == 1 and not state.is_over() }
 
   // A trouble that the player has been shown doesn't stop the same season again.
   known = trouble.of(state)
   loop {
     invariant regrew_slowly(old state, state)
+    invariant identical(state, old state) or not (state.is_over() or trouble.is_last_chance(state))
 
     week = state.week
     if state.pass_week() is some(review) { shown.push(report.season(review, state)) }
     if state.is_over() or span.ends_with(week) { return false }
-    if has_new_trouble(state, known) {
+    if has_new_trouble(state, known) or trouble.is_last_chance(state) {
       shown.push("There's trouble, so you stop before the {span.name}'s end.")
       return false
     }

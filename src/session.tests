@@ -99,7 +99,7 @@ test "a debt past the limit is only called in as winter begins" {
   expect state.crowns < -game.credit_limit and not state.is_over()
 
   var thrifty = copy state
-  expect type_in(edit state, "move pineheath; next").contains("The trader takes the herd.")
+  expect type_in(edit state, "move pineheath; next; next").contains("The trader takes the herd.")
   _ = type_in(edit thrifty, "gather; sell 100 calves; move pineheath; next")
   expect thrifty.week.season() == :winter and not thrifty.is_over()
 }

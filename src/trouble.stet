@@ -14,6 +14,11 @@ pub table Trouble | warning: Str {
 
 pub fn of(state: Game) -> List<Trouble> { Trouble.all.filter(trouble => holds(trouble, state)) }
 
+// Whether playing this week would lose the herd to the trader.
+pub fn is_last_chance(state: Game) -> Bool {
+  holds(:debt, state) and state.week.next().begins_winter()
+}
+
 fn holds(trouble: Trouble, state: Game) -> Bool {
   (herd, land) = (state.herd, state.pasture(state.camp))
   appetite = herd.appetite_at(state.camp)
