@@ -170,6 +170,37 @@ test "a plan that stopped with nothing carried out is passed over, and isn't tri
   expect player.purse_and_store() == (5000, 0)
 }
 
+// This plan forgets to gather, so it will stop with nothing carried out.
+const before_bad_plan = "buy 60; feed full; plan autumn-winter sell 90 calves; next"
+
+test "going back a season makes a plan that carried out nothing due again" {
+  var player = Player(1)
+  expect player.say("{before_bad_plan}; next; undo").starts_with(taken_back("next"))
+  expect_in_order(player.say("plan autumn-winter gather, sell 90 calves; year"), [
+    "Report for the autumn of",
+    "Plan: gather\n",
+    "Plan: sell 90 calves\nThe buyer pays 7,793 kr",
+    "There's trouble",
+    "Purse: -657 kr",
+    "! The herd is relying on feed",
+  ])
+  expect player.date() == "Year 1 of 10, winter, week 2 of 10."
+}
+
+test "going back a season doesn't revive a plan that was skipped" {
+  var player = Player(1)
+  expect not player.say("{before_bad_plan}; skip; undo; next").contains("Plan")
+  expect player.date() == "Year 1 of 10, autumn-winter, week 1 of 8."
+}
+
+test "an undo within the same week revives no plan" {
+  var player = Player(1)
+  shown = player.say("{before_bad_plan}; buy 1; next; undo")
+  expect shown.starts_with(taken_back("buy 1")) and not shown.contains("Plan")
+  expect player.date() == "Year 1 of 10, autumn-winter, week 1 of 8."
+  expect player.state.crowns == -6700
+}
+
 test "a game that has ended stays ended" {
   var player = Player(1)
   _ = player.say("gather; keep 0 cows; keep 0 bulls; keep 0 calves")
