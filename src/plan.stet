@@ -5,11 +5,13 @@ import ./game { Order }
 
 pub type Plans {
   pub readonly by_season: Map<Season, List<Order>>,
-  pub readonly taken: Set<Int>,  // the numbers of the weeks whose plans were given or skipped
+  pub readonly given: Set<Int>,    // the numbers of the weeks whose plans were given or cut short
+  pub readonly skipped: Set<Int>,  // and of those whose plans were skipped
 }
-  claim every method { @taken.has_all(old @taken) }
+  claim every method { @given.has_all(old @given) }
+  claim every method { @skipped.has_all(old @skipped) }
 
-pub fn Plans.new() -> Plans { Plans { by_season: Map(), taken: Set() } }
+pub fn Plans.new() -> Plans { Plans { by_season: Map(), given: Set(), skipped: Set() } }
 
 // A season with no plan has no orders.
 pub fn Plans.orders(self, season: Season) -> List<Order> { @by_season.get(season) else [] }
@@ -19,14 +21,31 @@ pub fn Plans.set(edit self, season: Season, take orders: List<Order>) {
 }
 
 pub fn Plans.due(self, week: Week) -> List<Order> {
-  claim result.is_empty() or (week.of_season() == 1 and not @taken.has(week.number))
+  spec is_used_up = @given.has(week.number) or @skipped.has(week.number)
+  claim if week.of_season() == 1 and not is_used_up {
+    result == @orders(week.season())
+  } else {
+    result.is_empty()
+  }
 
-  if week.of_season() == 1 and not @taken.has(week.number) { @orders(week.season()) } else { [] }
+  if week.of_season() > 1 or @given.has(week.number) or @skipped.has(week.number) { return [] }
+  @orders(week.season())
 }
 
 // Returns the orders that are due. If there are any, their season has no more until next year.
 pub fn Plans.take_due(edit self, week: Week) -> List<Order> {
   orders = @due(week)
-  if not orders.is_empty() { @taken.add(week.number) }
+  if not orders.is_empty() { @given.add(week.number) }
   orders
+}
+
+// Returns whether a plan was due.
+pub fn Plans.skip(edit self, week: Week) -> Bool {
+  is_due = not @due(week).is_empty()
+  if is_due { @skipped.add(week.number) }
+  is_due
+}
+
+pub spec fn Plans.has_given_none_after(self, week: Week) -> Bool {
+  every number in @given { number <= week.number }
 }

@@ -133,10 +133,20 @@ pub fn answer(edit state: Game, edit plans: Plans, edit undo: Undo, line: Str) -
   }
 
   // Nothing that's typed brings back a plan that was given or skipped.
-  claim plans.taken.has_all(old plans.taken)
+  claim plans.given.has_all(old plans.given) and plans.skipped.has_all(old plans.skipped)
   claim if command.parse(line) returns wish and wish == :skip { plans.due(state.week).is_empty() }
   claim every follow_plan(then, _, orders, _) returned _ {
-    orders.is_empty() or plans.taken.has(then.week.number)
+    orders.is_empty() or plans.given.has(then.week.number)
+  }
+
+  // A plan is never used up for a week that's still ahead, unless the player skipped it.
+  claim if (old plans).has_given_none_after(old state.week) {
+    plans.has_given_none_after(state.week)
+  }
+
+  claim every number in plans.skipped {
+    (old plans.skipped).has(number)
+      or (number == state.week.number and command.parse(line) returns wish and wish == :skip)
   }
 
   // Whatever is typed, lichen comes back no faster than the weeks pass. Only undo can turn them
@@ -189,9 +199,10 @@ pub fn answer(edit state: Game, edit plans: Plans, edit undo: Undo, line: Str) -
       list_plans(plans)
     }
     :plans => list_plans(plans)
-    :skip => {
-      skipped = plans.take_due(state.week)
-      if skipped.is_empty() { "No orders are due." } else { "You skip the plan this year." }
+    :skip => if plans.skip(state.week) {
+      "You skip the plan this year."
+    } else {
+      "No orders are due."
     }
     :undo => match undo.take_back(edit state) {
       some(spelled) => "You take back: {spelled}\n\n{overview(state, plans)}"
@@ -264,14 +275,15 @@ fn play(edit state: Game, edit plans: Plans, edit undo: Undo, span: Span) -> Tex
 
     // Only the plans of weeks that have passed were taken.
     invariant identical(plans.by_season, old plans.by_season)
-    invariant plans.taken.has_all(old plans.taken)
-    invariant every number in plans.taken {
-      (old plans.taken).has(number) or number < state.week.number
+    invariant identical(plans.skipped, old plans.skipped)
+    invariant plans.given.has_all(old plans.given)
+    invariant every number in plans.given {
+      (old plans.given).has(number) or number < state.week.number
     }
 
     invariant every follow_plan(then, _, orders, _) returned _ {
       then.week.number < state.week.number
-        and (orders.is_empty() or plans.taken.has(then.week.number))
+        and (orders.is_empty() or plans.given.has(then.week.number))
     }
 
     due = plans.take_due(state.week)
