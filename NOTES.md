@@ -1,24 +1,25 @@
 # Notes
 
 ## Open questions about the spec
-- Should `undo` be an exception to rules 4 and 10? It was asked to take back any command that changed
-  the game. But taking back a `next`, `week` or `year` would bring lichen back if a mat lost any, and
-  would make a plan due again if it gave one. The ticket names neither rule, so they hold, and just
-  those commands can't be taken back. That's most weeks, unless the herd is on full feed.
+- Should `undo` take back a `year` that thinned no mat, and then stopped at a plan with none of its
+  orders carried out? The owner said that such a plan doesn't count as given once `undo` returns to an
+  earlier week, but also that the limits of `undo` stay. So that `year` still can't be taken back,
+  though the same weeks can if they're played by `next; next`.
 
 ## Rules that must always hold
 1. How hard my reindeer have to dig depends only on the snow layers lying on their own pasture.
 2. Every snowfall, every thaw and the freeze that follows it leave their mark in those layers, and
    neither a snowfall nor a freeze ever makes the digging easier.
 3. My reindeer never eat more than is there, on the ground or in the feed store.
-4. Grazed lichen comes back only by slow growth. Nothing that I do brings it back sooner.
+4. Grazed lichen comes back only by slow growth. Nothing that I do brings it back sooner, even `undo`.
 5. Births, sales, deaths and strays explain every change in my head count.
 6. An order that's refused costs me nothing, and nothing that I type crashes the game.
 7. I win just when I reach the handover with all five goals met, so never with a ruined pasture.
 8. The goals, the season's report and the ending agree on which pastures are ruined.
 9. A game played by plans and `year` is the very game that I'd get by typing the same orders in the
    same weeks.
-10. A season's plan is given at most once a year, however often play stops.
+10. No season has planned orders carried out twice in one year, however often play stops or I type
+    `undo`. A plan is never used up for a week that's still ahead, unless I skipped it.
 11. Making, listing or skipping a plan costs nothing.
 12. The trader only takes my herd on a command that I typed in the last week of autumn-winter, with the
     debt warning up.
@@ -72,7 +73,7 @@
 - Making or removing a plan lists them all, from autumn on, with names in full and kinds in the plural.
 - A plan is due in its season's first week, even if it's made in that week, and the overview then ends
   with it. Once it's given, cut short or skipped, that season has none due until next year, even if
-  it's replaced. A `skip` with nothing due changes nothing.
+  it's replaced, but for the one case of `undo` below. A `skip` with nothing due changes nothing.
 - A due plan is given when `next`, `week` or `year` is about to play the week. Each order is judged as
   things then stand, and prints `Plan: ORDER` and its usual answer.
 - Being already there, already gathered, or having nothing to sell or buy doesn't interrupt a plan. Any
@@ -89,7 +90,8 @@
 - A `next`, `week` or `year` can be taken back, whole, unless it gave a plan or left any mat thinner, by
   even a kilogram. Then there's nothing to take back, not even the order before it.
 - If a plan stops play before the week with none of its orders carried out, the game hasn't changed,
-  so `undo` passes over that line. The plan isn't due again.
+  so `undo` passes over that line. If it returns to an earlier week, that season's plan is due when its
+  week comes again. An `undo` within the same week revives no plan.
 - When weeks are taken back, a later `skip` still drops the plan that it dropped, and no other.
 - `undo` takes back the entries in the head count along with the animals, so no later report has them.
 - `undo` names `keep`, `stock` and `move A or B` as they were ordered, and not by what they came to.

@@ -42,6 +42,9 @@ stands. Unless the game has ended, it takes back:
   back only by growing, and a plan is given only once a year. Most weeks of grazing do thin a mat, and
   then there's nothing to take back, so mend a slip before you play on.
 
+If `undo` returns to an earlier week, a later plan that had stopped with none of its orders carried
+out doesn't count as given. That season's plan is due when you reach its week again.
+
 A plan is given each year as you play its season's first week. If an order can't be carried out, or
 the plan leaves a new trouble, you stop to rethink it. So you can set the round once, and then type
 `year` until something needs you. This wins with `--seed 1 --years 1`:
@@ -91,8 +94,10 @@ It ends with the snow that the herd is standing on:
   order, a look or a line that isn't understood leaves the game as it was.
 - **Plans.** Making, listing or skipping a plan costs nothing. The only orders that you didn't type
   are those of a plan that's due, in its season's first week. They're given in turn, once each, and
-  stop if one of them ends the game. Once a plan is given or cut short, nothing that you type makes
-  one due in that week again, even `undo`. A line that isn't understood keeps the old plans.
+  stop if one of them ends the game. Once any of a plan's orders is carried out,
+  nothing that you type makes one due in that week again, even `undo`. One that stopped with nothing
+  carried out only comes back if `undo` returns to an earlier week. No plan is used up for a week
+  that's still ahead, unless you skipped it. A line that isn't understood keeps the old plans.
 - **Undo.** An order that you type and that's obeyed can be taken back straight afterward, unless it
   ends the game. `undo` either leaves the game alone, or puts it back as it was just before the last
   command that changed it, luck included. It never puts plans back. It goes one step only, and reopens

@@ -8,7 +8,7 @@ pub type Plans {
   pub readonly given: Set<Int>,    // the numbers of the weeks whose plans were given or cut short
   pub readonly skipped: Set<Int>,  // and of those whose plans were skipped
 }
-  claim every method { @given.has_all(old @given) }
+  claim every method except [go_back_to] { @given.has_all(old @given) }
   claim every method { @skipped.has_all(old @skipped) }
 
 pub fn Plans.new() -> Plans { Plans { by_season: Map(), given: Set(), skipped: Set() } }
@@ -45,6 +45,10 @@ pub fn Plans.skip(edit self, week: Week) -> Bool {
   if is_due { @skipped.add(week.number) }
   is_due
 }
+
+// Makes the plans of later weeks due again, unless they were skipped. Undo never goes back past a
+// planned order that was carried out, so any that this revives had stopped with none.
+pub fn Plans.go_back_to(edit self, week: Week) { @given.retain(number => number <= week.number) }
 
 pub spec fn Plans.has_given_none_after(self, week: Week) -> Bool {
   every number in @given { number <= week.number }

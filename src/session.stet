@@ -44,13 +44,14 @@ const help = """
   It's due in that season's first week, and is given when next, week or year is about to play that week.
   Being already there, already gathered, or having nothing to sell or buy doesn't interrupt it. Any other
   refusal drops the rest, and stops you before the week. So does a new trouble that the plan leaves.
-  Once given, cut short or skipped, it isn't due until next year, even if you replace it.
+  Once given, cut short or skipped, it isn't due until next year, even if you replace it (but see undo).
   If a season's last week brings new trouble, year stops after the report, before the new season's plan.
 
   undo is free, and puts things as they were, luck included. It goes back one step, and can't be undone.
   It takes back any order that you typed, unless that ended the game. It takes back a next, week or year
   only if that gave no plan and left no mat any thinner. Most weeks of grazing do thin one, so they stand.
   It passes over lines that changed nothing, and over plan and skip, whose work stands.
+  If it returns to an earlier week, a later plan that stopped with no order carried out comes due again.
   """
 
 pub fn welcome(state: Game) -> Text {
@@ -114,6 +115,10 @@ spec fn is_warned_in_last_week(state: Game) -> Bool {
     and trouble.of(state).has(:debt)
 }
 
+spec fn is_given_for_good(number: Int, state: Game, plans: Plans, undo: Undo) -> Bool {
+  plans.given.has(number) and undo.has_reached_for_good(state, number)
+}
+
 pub fn answer(edit state: Game, edit plans: Plans, edit undo: Undo, line: Str) -> Reply {
   // A line that isn't understood changes nothing, and nor does a look or an order that's refused.
   claim if command.parse(line) returns wish {
@@ -132,11 +137,25 @@ pub fn answer(edit state: Game, edit plans: Plans, edit undo: Undo, line: Str) -
     Game.obey.calls.size == 1 and state.week == old state.week
   }
 
-  // Nothing that's typed brings back a plan that was given or skipped.
-  claim plans.given.has_all(old plans.given) and plans.skipped.has_all(old plans.skipped)
+  // Nothing brings back a plan that was skipped, or one that was given unless its week is ahead
+  // again.
+  claim plans.skipped.has_all(old plans.skipped)
+  claim every number in old plans.given { plans.given.has(number) or number > state.week.number }
   claim if command.parse(line) returns wish and wish == :skip { plans.due(state.week).is_empty() }
   claim every follow_plan(then, _, orders, _) returned _ {
     orders.is_empty() or plans.given.has(then.week.number)
+  }
+
+  // Once a planned order is carried out, that week's plan is never due again.
+  claim every Game.obey(then, _) returned _ {
+    is_given_for_good(then.week.number, state, plans, undo)
+      or (command.parse(line) returns wish and wish is :order(_))
+  }
+
+  claim every number in old plans.given {
+    if is_given_for_good(number, old state, old plans, old undo) {
+      is_given_for_good(number, state, plans, undo)
+    }
   }
 
   // A plan is never used up for a week that's still ahead, unless the player skipped it.
@@ -163,7 +182,8 @@ pub fn answer(edit state: Game, edit plans: Plans, edit undo: Undo, line: Str) -
   claim if command.parse(line) returns wish {
     match wish {
       :undo => undo.last is none
-        and identical(plans, old plans)
+        and identical(plans.by_season, old plans.by_season)
+        and (old plans.given).has_all(plans.given)
         and if (old undo).is_possible(old state) {
           (old undo).leads_to(state)
         } else {
@@ -205,7 +225,10 @@ pub fn answer(edit state: Game, edit plans: Plans, edit undo: Undo, line: Str) -
       "No orders are due."
     }
     :undo => match undo.take_back(edit state) {
-      some(spelled) => "You take back: {spelled}\n\n{overview(state, plans)}"
+      some(spelled) => {
+        plans.go_back_to(state.week)
+        "You take back: {spelled}\n\n{overview(state, plans)}"
+      }
       none => "There's nothing that you can take back."
     }
     :next => play(edit state, edit plans, edit undo, :season)
@@ -258,6 +281,10 @@ fn play(edit state: Game, edit plans: Plans, edit undo: Undo, span: Span) -> Tex
     or (undo.leads_to(old state) and identical(plans, old plans))
     or (identical(undo, old undo) and identical(state, old state))
 
+  claim every Game.obey(then, _) returned _ {
+    is_given_for_good(then.week.number, state, plans, undo)
+  }
+
   // What's followed is the whole plan that's due, and no week's is followed twice.
   claim before follow_plan(now, _, orders, _) {
     orders == (old plans).due(now.week)
@@ -286,6 +313,10 @@ fn play(edit state: Game, edit plans: Plans, edit undo: Undo, span: Span) -> Tex
         and (orders.is_empty() or plans.given.has(then.week.number))
     }
 
+    invariant every Game.obey(then, _) returned _ {
+      has_given_plan and is_given_for_good(then.week.number, state, plans, undo)
+    }
+
     due = plans.take_due(state.week)
     if not due.is_empty() { has_given_plan = true }
     if not follow_plan(edit state, edit undo, due, edit shown) { break }
@@ -310,6 +341,11 @@ fn follow_plan(edit state: Game, edit undo: Undo, orders: [Order], edit shown: L
   claim before Game.obey(_, order) { orders.get(Game.obey.calls.size) == order }
   claim if result { Game.obey.calls.size == orders.size }
   claim undo.last is none or (identical(undo, old undo) and identical(state, old state))
+
+  // Once an order is carried out, there's nothing to take back.
+  claim every Game.obey(then, _) returned _ {
+    then.week == state.week and undo.last is none and not orders.is_empty()
+  }
 
   // No order follows the end of the game.
   claim before Game.obey(now, _) { not now.is_over() or (old state).is_over() }

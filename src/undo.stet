@@ -27,6 +27,11 @@ pub spec fn Undo.leads_to(self, state: Game) -> Bool {
   @last is some(change) and identical(change.before, state)
 }
 
+// Whether this week has begun, and undo can't go back to before it.
+pub spec fn Undo.has_reached_for_good(self, state: Game, number: Int) -> Bool {
+  number <= state.week.number and if @last is some(change) { number <= change.before.week.number }
+}
+
 // Returns the command that was taken back, if any.
 pub fn Undo.take_back(edit self, edit state: Game) -> Text? {
   claim (result is not none) == (old self).is_possible(old state)
