@@ -2,6 +2,8 @@
 import ./playing { Player, expect_in_order }
 
 const debt_warning = "\n! Unless you sell, the trader will take the herd"
+const hard_warning = "\n! The snow at the camp keeps the animals from digging up enough."
+const severe_warning = "\n! The animals at the camp can dig up less than half of what they need."
 
 fn stop_line(span: Str) -> Text {
   "There's trouble, so you stop before the {span}'s end.\n\n  Pasture"
@@ -31,4 +33,52 @@ test "a command that's typed in the last week of autumn-winter plays it" {
   shown = player.say("{short_sale}; {each("year", "next", "week")}")
   expect shown.count("=== Report") == 1 and not shown.contains("trouble")
   expect player.is_done and shown.contains("You owe 9,684 kr as winter begins.")
+}
+
+const start = "g; sell 90 calves; n; m p"
+
+fn camp_row(overview: Str) -> Str {
+  (overview.cut_text("\n* ").1 else panic("no range is shown")).cut('\n').0
+}
+
+test "year stops for hard snow while the herd is still fat, and again when it worsens" {
+  var player = Player(54)
+  hard = player.say("{start}; y")
+  expect player.date() == "Year 1 of 10, winter, week 3 of 10."
+  expect_in_order(camp_row(hard), ["Pineheath", "hard (561)"])
+  expect_in_order(hard, [stop_line("year"), "fat (83)", hard_warning])
+
+  severe = player.say("y")
+  expect player.date() == "Year 1 of 10, spring-winter, week 7 of 9."
+  expect camp_row(severe).contains("severe (709)") and not severe.contains(hard_warning)
+  expect_in_order(severe, [
+    "Report for the winter",
+    severe_warning,
+    "! One animal in ten is starving.",
+  ])
+}
+
+test "hard snow is a trouble from an effort of 520, whatever the feed" {
+  var player = Player(144)
+  shown = player.say("{start}; {each("y", "feed off; y", "buy 60; y")}")
+  expect player.date() == "Year 1 of 10, winter, week 9 of 10."
+  expect camp_row(shown).contains("hard (520)") and shown.contains(hard_warning)
+}
+
+test "an effort of 519 is no trouble" {
+  var player = Player(482), walker = Player(482)
+  passed = walker.say("{start}; n; w; w; w; w")
+  expect walker.date() == "Year 1 of 10, winter, week 5 of 10."
+  expect camp_row(passed).contains("hard (519)") and not passed.contains("\n!")
+
+  expect camp_row(player.say("{start}; y")).contains("hard (532)")
+  expect player.date() == "Year 1 of 10, winter, week 6 of 10."
+}
+
+test "next stops for hard snow once" {
+  var player = Player(32)
+  expect camp_row(player.say("{start}; n; n")).contains("hard (532)")
+  expect player.date() == "Year 1 of 10, winter, week 4 of 10."
+  expect player.say("n").contains(hard_warning)
+  expect player.date() == "Year 1 of 10, spring-winter, week 1 of 9."
 }
