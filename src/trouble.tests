@@ -1,4 +1,6 @@
 // The warnings that a player gets, and where they stop play.
+import ./feed { Ration }
+import ./places { Place }
 import ./playing { Player, expect_in_order }
 
 const debt_warning = "\n! Unless you sell, the trader will take the herd"
@@ -81,4 +83,35 @@ test "next stops for hard snow once" {
   expect player.date() == "Year 1 of 10, winter, week 4 of 10."
   expect player.say("n").contains(hard_warning)
   expect player.date() == "Year 1 of 10, spring-winter, week 1 of 9."
+}
+
+// The share of their food that the snow lets the animals at the camp dig up.
+fn Player.reach(self) -> Int { snow.reach(@state.pasture(@state.camp).snow.effort()) }
+
+test "next plays no week on snow that costs a fifth of the food, or half, without that warning" (
+  seed: Int,
+  camp: Place,
+  ration: Ration,
+) {
+  var player = Player(seed, years: 1)
+  var shown = player.say("{start}; move {camp.name}; buy 20; feed {ration.name}; range")
+  while not player.is_done {
+    expect shown.contains(hard_warning) == (50 <= player.reach() <= 80)
+    expect shown.contains(severe_warning) == (player.reach() < 50)
+
+    least = if shown.contains(severe_warning) {
+      0
+    } else if shown.contains(hard_warning) {
+      50
+    } else {
+      81
+    }
+
+    var walker = copy player
+    shown = player.say("next")
+    while walker.state.week != player.state.week {
+      expect walker.reach() >= least
+      _ = walker.state.pass_week()
+    }
+  }
 }
