@@ -83,6 +83,7 @@
 - Once the weeks are passing, `next` only stops for a trouble that wasn't there before the first of
   them, after any plan was given. The one exception is the debt warning, which always stops it before
   the last week of autumn-winter, with the usual line about trouble. `week` never has that line.
+- Snow that was severe or LOCKED when the weeks began doesn't stop them by easing, or by worsening again.
 - `year` is `next` repeated to the end of autumn-summer, so what's new is judged afresh each season. It
   prints every report, but an overview only where it stops. It also stops after a report, before the
   new season's plan, if the season's last week left a new trouble. The year's last report has no line

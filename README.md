@@ -31,6 +31,10 @@ Type one command on each line. The first year comes with advice for each season.
 | `range`, `map`, `look PASTURE` | Shows the pastures, how they lie, or one of them and its snow |
 | `prices`, `goals`, `help`, `quit` | |
 
+A digging effort of 520 or more at the camp is a trouble, whatever the feed. Once the animals can dig
+up less than half of what they need, that warning shows instead. Worsening to it is new trouble, and
+easing from it isn't.
+
 If the debt warning is up, however old it is, `next` and `year` stop before the last week of
 autumn-winter. That's your last chance to sell. Typed in that week, they play it.
 
@@ -103,6 +107,8 @@ It ends with the snow that the herd is standing on:
   command that changed it, luck included. It never puts plans back. It goes one step only, and reopens
   no game that has ended. Looks, refused orders, `plan`, `skip` and lines that aren't understood don't
   change what it would take back.
+- **Warnings about snow.** One is up just when the camp's snow keeps a fifth or more of their food
+  from the animals, and it's the one about "less than half" just when that's so.
 - **Debt.** The trader takes the herd just when the family owes over 8,000 kr as winter begins. That
   only happens on a command that you typed in the last week of autumn-winter, with the debt warning up.
 - **The verdict.** The ending says "You win." just when you reach the handover with all five goals

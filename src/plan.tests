@@ -223,7 +223,9 @@ test "year stops when a plan drives the herd back onto the ice, and doesn't give
 
 test "a trouble in a season's last week stops year before the next season's plan" {
   var player = Player(23)
-  shown = player.say("{round}; year")
+  expect player.say("{round}; year").contains("! The snow at the camp")
+
+  shown = player.say("year")
   expect_in_order(shown, [
     "Report for the spring-winter of",
     trouble_line,
@@ -325,7 +327,10 @@ fn Typist.overview(edit self) -> Text {
 }
 
 fn Typist.has_other_trouble(self, known: [trouble.Trouble]) -> Bool {
-  trouble.of(@player.state).any(each => not known.has(each))
+  trouble.of(@player.state).any(each => match each {
+    :hard_snow => not known.any(was => was is :hard_snow | :severe_snow)
+    else => not known.has(each)
+  })
 }
 
 const interruptions = [

@@ -36,6 +36,7 @@ const help = """
   help (?), quit
   A pasture's first letter is enough to name it.
 
+  Digging of 520 or more at the camp is a trouble, whatever the feed. It's a new one if it turns severe.
   If the debt warning is up, however old it is, next and year stop before the last week of autumn-winter.
   That's your last chance to sell. Typed in that week, they play it.
 
@@ -74,7 +75,7 @@ pub fn welcome(state: Game) -> Text {
 
 fn overview(state: Game, plans: Plans) -> Text {
   var lines: List<Text> = [views.range(state), "", views.status(state)]
-  lines.append(warnings(state, known: []))
+  lines.append(warnings(trouble.of(state)))
   if state.week.year() == 1 { lines.push("Advice: {report.advice(state.week.season())}") }
 
   due = plans.due(state.week)
@@ -82,13 +83,10 @@ fn overview(state: Game, plans: Plans) -> Text {
   lines.join("\n")
 }
 
-// A line for each trouble but those that are known.
-fn warnings(state: Game, known: [trouble.Trouble]) -> List<Text> {
-  trouble.of(state).filter(each => not known.has(each)).map(each => "! {each.warning}")
-}
+fn warnings(troubles: [trouble.Trouble]) -> List<Text> { troubles.map(each => "! {each.warning}") }
 
 fn has_new_trouble(state: Game, known: [trouble.Trouble]) -> Bool {
-  not warnings(state, known).is_empty()
+  not trouble.since(known, state).is_empty()
 }
 
 fn list_plans(plans: Plans) -> Text {
@@ -418,7 +416,7 @@ fn carry_out(edit state: Game, edit undo: Undo, order: Order) -> Text {
   outcome = state.obey(order)
   undo.forget()
   var lines: List<Text> = [confirm(outcome, state)]
-  if not state.is_over() { lines.append(warnings(state, known)) }
+  if not state.is_over() { lines.append(warnings(trouble.since(known, state))) }
   lines.join("\n")
 }
 

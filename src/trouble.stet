@@ -4,7 +4,8 @@ import ./pasture
 import ./snow
 
 pub table Trouble | warning: Str {
-  hard_snow       | "The animals at the camp can dig up less than half of what they need."
+  hard_snow       | "The snow at the camp keeps the animals from digging up enough."
+  severe_snow     | "The animals at the camp can dig up less than half of what they need."
   thin_lichen     | "The lichen at the camp is too thin to fill the animals."
   feed_low        | "The herd is relying on feed, and there's less than a week of it left."
   starving        | "One animal in ten is starving."
@@ -12,7 +13,24 @@ pub table Trouble | warning: Str {
   debt            | "Unless you sell, the trader will take the herd for your debts when winter begins."
 }
 
-pub fn of(state: Game) -> List<Trouble> { Trouble.all.filter(trouble => holds(trouble, state)) }
+// From this effort on, the snow costs the animals a fifth of their food.
+const hungry_effort = 520
+
+pub fn of(state: Game) -> List<Trouble> {
+  // Snow that keeps a fifth of their food from the animals has one warning, whatever the feed.
+  spec reach = snow.reach(state.pasture(state.camp).snow.effort())
+  claim result.has(:hard_snow) == (50 <= reach <= 80)
+  claim result.has(:severe_snow) == (reach < 50)
+
+  Trouble.all.filter(trouble => holds(trouble, state))
+}
+
+// The troubles that are new to a player who knew of these. Severe snow that has eased is no news.
+pub fn since(known: [Trouble], state: Game) -> List<Trouble> {
+  of(state).filter(
+    trouble => not known.has(trouble) and not (trouble == :hard_snow and known.has(:severe_snow))
+  )
+}
 
 // Whether playing this week would lose the herd to the trader.
 pub fn is_last_chance(state: Game) -> Bool {
@@ -23,7 +41,8 @@ fn holds(trouble: Trouble, state: Game) -> Bool {
   (herd, land) = (state.herd, state.pasture(state.camp))
   appetite = herd.appetite_at(state.camp)
   match trouble {
-    :hard_snow => snow.reach(land.snow.effort()) < 50
+    :hard_snow => land.snow.effort() >= hungry_effort and snow.reach(land.snow.effort()) >= 50
+    :severe_snow => snow.reach(land.snow.effort()) < 50
     :thin_lichen =>
       land.lichen_percent() < pasture.thin_percent and land.offer(appetite).greens < appetite / 2
     :feed_low =>

@@ -85,6 +85,15 @@ test "next stops for hard snow once" {
   expect player.date() == "Year 1 of 10, spring-winter, week 1 of 9."
 }
 
+test "severe snow that eases to hard doesn't stop play" {
+  var player = Player(32)
+  expect player.say("{start}; n; n; n;" + "w;".repeat(9) + "range").contains(severe_warning)
+
+  var walker = copy player
+  expect walker.say("w; w").contains(hard_warning)
+  expect player.say("n").starts_with("=== Report for the spring of")
+}
+
 // The share of their food that the snow lets the animals at the camp dig up.
 fn Player.reach(self) -> Int { snow.reach(@state.pasture(@state.camp).snow.effort()) }
 
