@@ -124,3 +124,39 @@ test "next plays no week on snow that costs a fifth of the food, or half, withou
     }
   }
 }
+
+const no_feed = "\nThere's no feed in the store."
+const rethink = "\n\nYou stop to rethink the plan."
+
+test "a move from ice to ice is warned of" {
+  var player = Player(2)
+  shown = player.say("{start}; n; n; m l")
+  expect shown.starts_with("You drive 204 reindeer 1 leg to Lakemoor.")
+  expect shown.ends_with(severe_warning)
+}
+
+test "a plan that moves from ice to ice stops for a rethink" {
+  var player = Player(2)
+  shown = player.say("{start}; n; n; plan spring-winter move lakemoor; stock 30; n; n")
+  expect_in_order(shown, [
+    "You drive 197 reindeer 1 leg to Lakemoor.",
+    severe_warning,
+    rethink,
+    "LOCKED (1159)",
+    "Feed: 16 t",
+  ])
+  expect camp_row(shown).contains("LOCKED (1186)")
+  expect player.date() == "Year 1 of 10, spring-winter, week 1 of 9."
+}
+
+test "a ration from an empty store is set, and says that there's no feed" {
+  var player = Player(2)
+  shown = player.say("{start}; n; n; m l; f full")
+  expect shown.contains("Feed: 0 t (full)") and shown.ends_with(no_feed)
+}
+
+test "an empty store stops no plan" {
+  var player = Player(1)
+  expect player.say("plan autumn feed full, stock 5; week").count(no_feed) == 1
+  expect player.date() == "Year 1 of 10, autumn, week 2 of 7." and player.state.crowns == 4150
+}
