@@ -1,4 +1,5 @@
 // The warnings that a player gets, and where they stop play.
+import ./calendar { Season }
 import ./feed { Ration }
 import ./places { Place }
 import ./playing { Player, expect_in_order }
@@ -159,4 +160,51 @@ test "an empty store stops no plan" {
   var player = Player(1)
   expect player.say("plan autumn feed full, stock 5; week").count(no_feed) == 1
   expect player.date() == "Year 1 of 10, autumn, week 2 of 7." and player.state.crowns == 4150
+}
+
+// A herd that has eaten Gullcape and Cloudmire thin, as this season of its second year begins.
+fn on_worn_range(seed: Int, season: Season) -> Player {
+  var player = Player(seed)
+  _ = player.say("g; sell 130 calves; m g;" + "w;".repeat(34) + "g; m c;" + "w;".repeat(18) + "g")
+  _ = player.say("keep 100 cows; m b")
+  while player.state.week.season() != season { _ = player.say("w") }
+  player
+}
+
+fn land_warnings(text: Str) -> List<Str> {
+  text.lines().filter(line => line.starts_with("! ") and line.contains(" at the camp "))
+}
+
+test "between any two pastures, a move gives the new camp's warnings, and they stop a plan" {
+  var shared = Set<Text>()
+  for (seed, season) in [(1, Season.spring_winter), (2, :winter), (3, :spring), (4, :spring)] {
+    var player = on_worn_range(seed, season)
+    for from in Place.all {
+      left = player.say("g; move {from.name}; range")
+      for to in Place.all.filter(place => place != from) {
+        var typist = copy player, planner = copy player
+        moved = typist.say("move {to.name}")
+        overview = typist.say("range")
+        warned = land_warnings(overview)
+        expect land_warnings(moved) == warned
+
+        planned = planner.say("plan {season.title} move {to.name}; week")
+        expect planned.contains(rethink) == moved.contains("\n! ")
+        for line in warned.filter(line => left.contains(line)) { shared.add(line) }
+      }
+    }
+  }
+
+  // Each of the three warnings was tried with both camps having it.
+  expect shared.size == 3
+}
+
+test "a ration says that there's no feed just when it promises some that isn't there" {
+  var player = Player(1)
+  _ = player.say("feed full; stock {each(0, 4, 5)};" + "week;".repeat(each(0..3)) + "feed off")
+  ration = each(Ration.all)
+  shown = player.say("feed {ration.name}")
+  expect player.state.store.ration == ration
+  expect shown.contains("a week.{no_feed}")
+    == (ration != :off and player.state.store.kilograms == 0)
 }
