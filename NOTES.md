@@ -63,6 +63,8 @@
   so does having no animals. The debt is judged once, before that week's orders.
 - Feed is said to be low when the store holds less than was given last week, and less than the camp
   would take today.
+- With not a kilogram in store, `feed full` and `feed topup` still set the ration, and add `There's no
+  feed in the store.` after the purse's line, before any warning. That's no trouble, and stops no plan.
 - `keep`, `stock` and `move A or B` are answered or refused like the sale, purchase or move that they
   come to. With N or fewer, `keep` only says that there's nothing to sell, even with no buyer or
   gathering. `stock` counts the store to the kilogram. For both, N may be 0.
@@ -78,7 +80,8 @@
   things then stand, and prints `Plan: ORDER` and its usual answer.
 - Being already there, already gathered, or having nothing to sell or buy doesn't interrupt a plan. Any
   other refusal drops the rest of it, and play stops before the week. Play also stops there if the last
-  order leaves a trouble that wasn't there before the first.
+  order leaves a trouble that wasn't there before the first, or leaves the camp on a different pasture
+  with a warning about its digging or thin lichen. A camp that's moved away and back isn't different.
 - An order that sells the last animal ends the game at once, even in the middle of a plan.
 - Once the weeks are passing, `next` only stops for a trouble that wasn't there before the first of
   them, after any plan was given. The one exception is the debt warning, which always stops it before

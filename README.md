@@ -33,7 +33,8 @@ Type one command on each line. The first year comes with advice for each season.
 
 A digging effort of 520 or more at the camp is a trouble, whatever the feed. Once the animals can dig
 up less than half of what they need, that warning shows instead. Worsening to it is new trouble, and
-easing from it isn't.
+easing from it isn't. After a move, any warning about the new camp's digging or thin lichen is new,
+whatever the old camp had.
 
 If the debt warning is up, however old it is, `next` and `year` stop before the last week of
 autumn-winter. That's your last chance to sell. Typed in that week, they play it.

@@ -345,6 +345,7 @@ fn Typist.play(edit self, word: Str) -> Text {
   var text = ""
   loop {
     (orders, before_plan) = (@due(), trouble.of(@player.state))
+    camp = @player.state.camp
     @cross_off()
     var is_refused = false
     for order in orders {
@@ -357,7 +358,9 @@ fn Typist.play(edit self, word: Str) -> Text {
     }
 
     if not orders.is_empty() { text.add("\n") }
-    if is_refused or @has_other_trouble(before_plan) {
+    is_bad_move = @player.state.camp != camp
+      and trouble.of(@player.state).any(each => each is :hard_snow | :severe_snow | :thin_lichen)
+    if is_refused or is_bad_move or @has_other_trouble(before_plan) {
       return text + "You stop to rethink the plan.\n\n" + @overview()
     }
 

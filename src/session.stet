@@ -37,6 +37,7 @@ const help = """
   A pasture's first letter is enough to name it.
 
   Digging of 520 or more at the camp is a trouble, whatever the feed. It's a new one if it turns severe.
+  After a move, any warning about the new camp's digging or lichen is new, whatever the old camp had.
   If the debt warning is up, however old it is, next and year stop before the last week of autumn-winter.
   That's your last chance to sell. Typed in that week, they play it.
 
@@ -85,7 +86,7 @@ fn overview(state: Game, plans: Plans) -> Text {
 
 fn warnings(troubles: [trouble.Trouble]) -> List<Text> { troubles.map(each => "! {each.warning}") }
 
-fn has_new_trouble(state: Game, known: [trouble.Trouble]) -> Bool {
+fn has_new_trouble(state: Game, known: trouble.Known) -> Bool {
   not trouble.since(known, state).is_empty()
 }
 
@@ -350,7 +351,7 @@ fn follow_plan(edit state: Game, edit undo: Undo, orders: [Order], edit shown: L
 
   if orders.is_empty() { return true }
 
-  known = trouble.of(state)
+  known = trouble.Known(state)
   var lines = List<Text>(), is_cut_short = false
   for order in orders {
     lines.push("Plan: {command.spell(order)}")
@@ -385,7 +386,7 @@ fn pass_weeks(edit state: Game, span: Span, edit shown: List<Text>) -> Bool {
   claim if result { state.week.of_season() == 1 and not state.is_over() }
 
   // A trouble that the player has been shown doesn't stop the same season again.
-  known = trouble.of(state)
+  known = trouble.Known(state)
   loop {
     invariant regrew_slowly(old state, state)
     invariant identical(state, old state) or not (state.is_over() or trouble.is_last_chance(state))
@@ -412,7 +413,7 @@ fn give(edit state: Game, edit undo: Undo, order: Order) -> Text {
 
 // Fails with the refusal, if the order is refused.
 fn carry_out(edit state: Game, edit undo: Undo, order: Order) -> Text {
-  known = trouble.of(state)
+  known = trouble.Known(state)
   outcome = state.obey(order)
   undo.forget()
   var lines: List<Text> = [confirm(outcome, state)]
@@ -437,7 +438,11 @@ fn confirm(outcome: Outcome, state: Game) -> Text {
         + "You keep {views.head_count(state)}."
     }
     :bought(cost) => "You pay {views.crowns(cost)}.\n{views.supplies(state)}"
-    :rationed => "From now on, {state.store.ration.meaning}.\n{views.supplies(state)}"
+    :rationed => {
+      lacks_feed = state.store.ration != :off and state.store.kilograms == 0
+      "From now on, {state.store.ration.meaning}.\n{views.supplies(state)}"
+        + if lacks_feed { "\nThere's no feed in the store." } else { "" }
+    }
   }
 }
 

@@ -1,6 +1,7 @@
 // The things that a herder would want to be woken for.
 import ./game { Game }
 import ./pasture
+import ./places { Place }
 import ./snow
 
 pub table Trouble | warning: Str {
@@ -25,11 +26,23 @@ pub fn of(state: Game) -> List<Trouble> {
   Trouble.all.filter(trouble => holds(trouble, state))
 }
 
-// The troubles that are new to a player who knew of these. Severe snow that has eased is no news.
-pub fn since(known: [Trouble], state: Game) -> List<Trouble> {
-  of(state).filter(
-    trouble => not known.has(trouble) and not (trouble == :hard_snow and known.has(:severe_snow))
-  )
+// The troubles that the player has been shown, and where the camp was then.
+pub data Known { troubles: List<Trouble>, camp: Place }
+
+pub fn Known.new(state: Game) -> Known { Known { troubles: of(state), camp: state.camp } }
+
+// The troubles that are new.
+pub fn since(known: Known, state: Game) -> List<Trouble> {
+  of(state).filter(trouble => not known.covers(trouble, state.camp))
+}
+
+// A warning about one pasture says nothing of another, and severe snow that has eased is no news.
+fn Known.covers(self, trouble: Trouble, camp: Place) -> Bool {
+  match trouble {
+    :hard_snow => camp == @camp and (@troubles.has(:hard_snow) or @troubles.has(:severe_snow))
+    :severe_snow | :thin_lichen => camp == @camp and @troubles.has(trouble)
+    :feed_low | :starving | :scattered | :debt => @troubles.has(trouble)
+  }
 }
 
 // Whether playing this week would lose the herd to the trader.

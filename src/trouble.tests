@@ -150,6 +150,19 @@ test "a plan that moves from ice to ice stops for a rethink" {
   expect player.date() == "Year 1 of 10, spring-winter, week 1 of 9."
 }
 
+test "a plan that comes back to the ice that it left is warned, but doesn't stop" {
+  var player = Player(2)
+  shown = player.say("{start}; n; n; plan spring-winter m l, m p; stock 30; n; w")
+  expect_in_order(shown, [
+    "to Lakemoor.",
+    severe_warning,
+    "to Pineheath.",
+    severe_warning,
+    "  Pasture",
+  ])
+  expect player.date() == "Year 1 of 10, spring-winter, week 2 of 9."
+}
+
 test "a ration from an empty store is set, and says that there's no feed" {
   var player = Player(2)
   shown = player.say("{start}; n; n; m l; f full")
@@ -165,7 +178,7 @@ test "an empty store stops no plan" {
 // A herd that has eaten Gullcape and Cloudmire thin, as this season of its second year begins.
 fn on_worn_range(seed: Int, season: Season) -> Player {
   var player = Player(seed)
-  _ = player.say("g; sell 130 calves; m g;" + "w;".repeat(34) + "g; m c;" + "w;".repeat(18) + "g")
+  _ = player.say("g; sell 130 calves; m g;" + "w;".repeat(25) + "g; m c;" + "w;".repeat(27) + "g")
   _ = player.say("keep 100 cows; m b")
   while player.state.week.season() != season { _ = player.say("w") }
   player
