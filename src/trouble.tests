@@ -221,3 +221,15 @@ test "a ration says that there's no feed just when it promises some that isn't t
   expect shown.contains("a week.{no_feed}")
     == (ration != :off and player.state.store.kilograms == 0)
 }
+
+test "a choice of pastures goes by the digging before the mat" {
+  var player = Player(32)
+  moved = player.say("{start}; n; n; n; m l or r")
+  expect moved.starts_with("You drive 192 reindeer 2 legs to Ravenwood.")
+    and not moved.contains("!")
+  expect player.say("undo; m b or l").contains("to Lakemoor.")
+
+  expect player.say("undo").contains(hard_warning)
+  expect_in_order(player.say("m p or g"), ["to Gullcape.", hard_warning])
+  expect_in_order(camp_row(player.say("range")), ["58%", "hard (621)"])
+}
