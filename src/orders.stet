@@ -49,6 +49,8 @@ pub spec fn Game.comes_to(self, order: Order) -> Order {
   }
 }
 
+spec fn reach(land: Pasture) -> Int { snow.reach(land.snow.effort()) }
+
 spec fn beats(land: Pasture, other: Pasture) -> Bool {
   is_open = land.snow.effort() < snow.locked_effort
   is_other_open = other.snow.effort() < snow.locked_effort
@@ -99,6 +101,13 @@ pub fn Game.obey(edit self, order: Order) -> Outcome {
   claim @store.ration == if order is :feed(ration) { ration } else { old @store.ration }
   claim if succeeds and plain is :move(place) {
     herd.driven(old @herd.animals, @herd.animals, old @camp, place)
+  }
+
+  // A choice never puts the herd where it can dig up less than half of its food, or none of it, if
+  // the other pasture would have spared it that.
+  claim if order is :move_either(first, second) {
+    best = max(reach(@pasture(first)), reach(@pasture(second)))
+    (best < 50 or reach(@pasture(@camp)) >= 50) and (best == 0 or reach(@pasture(@camp)) > 0)
   }
 
   // No order ends the game, unless it sells the last animal.
