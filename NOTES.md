@@ -68,8 +68,7 @@
 - `keep`, `stock` and `move A or B` are answered or refused like the sale, purchase or move that they
   come to. With N or fewer, `keep` only says that there's nothing to sell, even with no buyer or
   gathering. `stock` counts the store to the kilogram. For both, N may be 0.
-- `move A or B` goes by the whole percent and the LOCKED that `range` shows. It leaves out a LOCKED
-  pasture unless both are, and a tie goes to A.
+- `move A or B` goes by the word for the digging and the whole percent that `range` shows.
 - A plan names its season in full, and holds any orders, short forms too, but no other command. If any
   part isn't understood, the old plan stays.
 - Making or removing a plan lists them all, from autumn on, with names in full and kinds in the plural.

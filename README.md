@@ -16,7 +16,7 @@ Type one command on each line. The first year comes with advice for each season.
 | Command | What it does |
 |-|-|
 | `move PASTURE` | Migrates with the animals at the camp, and leaves the others where they are |
-| `move A or B` | Moves to the higher mat, leaving out a LOCKED pasture unless both are. A tie goes to A |
+| `move A or B` | Moves to the better digging: bare, easy or hard alike, then severe, then LOCKED. Between equals, the higher mat wins, and then A |
 | `gather` | Brings every animal to the camp, and some strays home |
 | `sell N cows`, `bulls` or `calves` | Sells, in the week of a gathering |
 | `keep N cows`, `bulls` or `calves` | Sells those over N |
@@ -95,8 +95,9 @@ It ends with the snow that the herd is standing on:
   gives birth. A report or a sale that's taken back no longer counts.
 - **Orders.** An order is obeyed, once, unless one of the game's reasons for refusing it applies. A
   move takes the camp and the animals at it, and a ration is set as ordered. `keep`, `stock` and
-  `move A or B` are obeyed or refused like the sale, purchase or move that they stand for. A refused
-  order, a look or a line that isn't understood leaves the game as it was.
+  `move A or B` are obeyed or refused like the sale, purchase or move that they stand for. A choice
+  never takes severe or LOCKED snow over better, or LOCKED over severe. A refused order, a
+  look or a line that isn't understood leaves the game as it was.
 - **Plans.** Making, listing or skipping a plan costs nothing. The only orders that you didn't type
   are those of a plan that's due, in its season's first week. They're given in turn, once each, and
   stop if one of them ends the game. Once any of a plan's orders is carried out,

@@ -52,9 +52,9 @@ pub spec fn Game.comes_to(self, order: Order) -> Order {
 spec fn reach(land: Pasture) -> Int { snow.reach(land.snow.effort()) }
 
 spec fn beats(land: Pasture, other: Pasture) -> Bool {
-  is_open = land.snow.effort() < snow.locked_effort
-  is_other_open = other.snow.effort() < snow.locked_effort
-  if is_open == is_other_open { land.lichen_percent() > other.lichen_percent() } else { is_open }
+  if (reach(land) >= 50) != (reach(other) >= 50) { return reach(land) >= 50 }
+  if (reach(land) > 0) != (reach(other) > 0) { return reach(land) > 0 }
+  land.lichen_percent() > other.lichen_percent()
 }
 
 pub spec fn Game.allows(self, order: Order) -> Bool {
@@ -137,13 +137,17 @@ fn Game.move(edit self, place: Place) -> Outcome {
   outcome
 }
 
-// The pasture with the higher mat, unless it alone is locked. A tie goes to the first.
+// The pasture with the better digging, or else the higher mat. A tie goes to the first.
 fn Game.pick(self, first: Place, second: Place) -> Place {
   if merit(@pasture(second)) > merit(@pasture(first)) { second } else { first }
 }
 
-fn merit(land: Pasture) -> (Bool, Int) {
-  (snow.reach(land.snow.effort()) > 0, land.lichen_percent())
+fn merit(land: Pasture) -> (Int, Int) { (rank(land.snow.digging()), land.lichen_percent()) }
+
+table rank(digging: snow.Digging) -> Int {
+  :easy or :hard => 2
+  :severe        => 1
+  :locked        => 0
 }
 
 fn Game.gather(edit self) -> Outcome {

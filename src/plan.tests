@@ -284,11 +284,11 @@ fn Typist.cross_off(edit self) {
   if not @due().is_empty() { @crossed_off.add((week.year(), week.season())) }
 }
 
-// Whether a pasture's row in the range says LOCKED, and its percent.
-fn Typist.read_row(self, place: Place) -> (Bool, Int) {
+// How bad the digging is in a pasture's row of the range, and its percent.
+fn Typist.read_row(self, place: Place) -> (Int, Int) {
   range = views.range(@player.state)
   row = range.lines()[Int(place) + 1]
-  (row.contains("LOCKED"), row.cut('%').0.words().last()?.to_int() else panic("a percent"))
+  (playing.hardship(row), row.cut('%').0.words().last()?.to_int() else panic("a percent"))
 }
 
 fn Typist.give(edit self, order: Order) -> Text {
@@ -307,12 +307,11 @@ fn Typist.give(edit self, order: Order) -> Text {
       if tonnes > 0 { @player.say("buy {tonnes}") } else { "There's nothing to buy." }
     }
     :move_either(first, second) => {
-      ((is_locked, percent), (is_other_locked, other_percent)) =
-        (@read_row(first), @read_row(second))
-      is_first = if is_locked == is_other_locked {
+      ((hardship, percent), (other_hardship, other_percent)) = (@read_row(first), @read_row(second))
+      is_first = if hardship == other_hardship {
         percent >= other_percent
       } else {
-        is_other_locked
+        hardship < other_hardship
       }
 
       @player.say("move {(if is_first { first } else { second }).name}")

@@ -14,7 +14,8 @@ pub data Reply { text: Text, is_last: Bool = false }
 
 const help = """
   move (m) PASTURE    migrate with the animals at the camp. Each leg costs condition
-  move (m) A or B     move to the higher mat, or to A in a tie. A LOCKED one is left out, unless both are
+  move (m) A or B     move to the better digging: bare, easy or hard alike, then severe, then LOCKED.
+                      Between equals, the higher mat wins, and then A
   gather (g)          bring all the animals to the camp, and ask after strays
   sell (s) N KIND     sell cows, bulls or calves, in the week of a gathering
   keep N KIND         sell those over N, which may be 0

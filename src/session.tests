@@ -3,6 +3,7 @@ import ./weather
 import ./calendar
 import ./animal
 import ./feed
+import ./playing
 
 fn answer_unplanned(edit state: Game, line: Str) -> Reply {
   var plans = Plans(), undo = Undo()
@@ -315,16 +316,30 @@ test "stock rounds up to whole tonnes, and is refused like a purchase" {
   expect type_in(edit state, "stock {Int.max_value()}") == type_in(edit state, "buy 999")
 }
 
-test "a choice of pastures goes by the percents and the locks that range shows" {
-  var state = iced_in(2)
+// A game whose range has easy, hard, severe and LOCKED pastures at once.
+fn in_mixed_snow() -> Game {
+  var state = Game(32, 10)
+  shown = type_in(edit state, "gather; sell 90 calves; next; move pineheath; next; next; next")
+  expect ["easy (", "hard (", "severe (", "LOCKED ("].all(word => shown.contains(word))
+  state
+}
+
+test "a choice of pastures goes by the digging and the percents that range shows" {
+  is_iced = each(true, false)
+  state = if is_iced { iced_in(2) } else { in_mixed_snow() }
   range = views.range(state)
-  is_locked = range.lines()[1..].map(row => row.contains("LOCKED"))
+  hardships = range.lines()[1..].map(playing.hardship)
   mats = printed_mats(state)
-  expect is_locked.count(locked => locked) >= 2 and is_locked.has(false)
+  if is_iced { expect range.count("LOCKED") >= 2 and hardships.has(0) }
 
   for a, first in Place.all {
     for b, second in Place.all {
-      is_second = if is_locked[a] == is_locked[b] { mats[b].1 > mats[a].1 } else { is_locked[a] }
+      is_second = if hardships[a] == hardships[b] {
+        mats[b].1 > mats[a].1
+      } else {
+        hardships[b] < hardships[a]
+      }
+
       var chosen = copy state, named = copy state
       expect type_in(edit chosen, "move {first.name} or {second.name}")
         == type_in(edit named, "move {(if is_second { second } else { first }).name}")

@@ -68,6 +68,23 @@ pub fn reach(effort: Int) -> Percent {
   ((locked_effort - effort) * 100).ceil_div(locked_effort - easy_effort)
 }
 
+// The grades that the player sees, which the warnings and the choice of a pasture also go by.
+pub table Digging | title: Str {
+  easy            | "easy"
+  hard            | "hard"
+  severe          | "severe"
+  locked          | "LOCKED"
+}
+
+pub fn Snowpack.digging(self) -> Digging {
+  match reach(@effort()) {
+    100 => :easy
+    50..=99 => :hard
+    1..=49 => :severe
+    0 => :locked
+  }
+}
+
 pub proof fn harder_snow_never_gives_more_food(softer: Int, harder: Int) {
   require softer <= harder
   claim reach(harder) <= reach(softer)

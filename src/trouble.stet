@@ -54,8 +54,8 @@ fn holds(trouble: Trouble, state: Game) -> Bool {
   (herd, land) = (state.herd, state.pasture(state.camp))
   appetite = herd.appetite_at(state.camp)
   match trouble {
-    :hard_snow => land.snow.effort() >= hungry_effort and snow.reach(land.snow.effort()) >= 50
-    :severe_snow => snow.reach(land.snow.effort()) < 50
+    :hard_snow => land.snow.effort() >= hungry_effort and land.snow.digging() == :hard
+    :severe_snow => land.snow.digging() is :severe | :locked
     :thin_lichen =>
       land.lichen_percent() < pasture.thin_percent and land.offer(appetite).greens < appetite / 2
     :feed_low =>

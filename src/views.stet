@@ -26,16 +26,7 @@ table condition_word(value: Int) -> Str {
   else      => "fat"
 }
 
-table digging_word(reach: snow.Percent) -> Str {
-  100     => "easy"
-  50..=99 => "hard"
-  1..=49  => "severe"
-  0       => "LOCKED"
-}
-
-fn digging(pack: Snowpack) -> Text {
-  "{digging_word(snow.reach(pack.effort()))} ({pack.effort()})"
-}
+fn digging(pack: Snowpack) -> Text { "{pack.digging().title} ({pack.effort()})" }
 
 fn centimeters(millimeters: Int) -> Text { "{millimeters / 10}.{millimeters % 10} cm" }
 
