@@ -23,6 +23,8 @@
 11. Making, listing or skipping a plan costs nothing.
 12. The trader only takes my herd on a command that I typed in the last week of autumn-winter, with the
     debt warning up.
+13. The same moves, gatherings, sales, purchases and rations in the same weeks give the same herd, purse
+    and pastures as they always have. Warnings and stops don't change them.
 
 ## Other rules that a player would notice
 - A generation is ten years, unless the player asks for another length.

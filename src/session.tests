@@ -347,6 +347,24 @@ test "a choice of pastures goes by the digging and the percents that range shows
   }
 }
 
+test "the same orders in the same weeks always give the same herd, purse and pastures" {
+  (seed, heads, crowns, lichen) = each(
+    (1, "215 cows, 98 bulls, 142 calves", -16_023, [27, 206, 411, 41, 198, 619, 90, 39, 54]),
+    (2, "218 cows, 105 bulls, 150 calves", -17_177, [27, 205, 409, 41, 198, 619, 89, 37, 54]),
+    (32, "218 cows, 94 bulls, 151 calves", -14_308, [26, 206, 408, 41, 197, 621, 90, 39, 59]),
+  )
+  year = "g; keep 60 calves; keep 200 cows; stock 20; f topup; m p;"
+    + "w;".repeat(22)
+    + "g; m r; f full;"
+    + "w;".repeat(12)
+    + "g; m s; f off;"
+    + "w;".repeat(18)
+  var state = Game(seed, 10)
+  _ = type_in(edit state, year.repeat(3) + "range")
+  expect views.head_count(state) == heads and state.crowns == crowns
+  expect state.pastures.map(land => land.lichen / 1000) == lichen
+}
+
 const idle_lines = [
   "dance", "feed", "feed ful", "move nowhere", "sell 0 cows", "buy -1", "week 2",  // not understood
   "move birchvale", "sell 1 cow", "buy 999",                                       // refused
