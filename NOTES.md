@@ -5,6 +5,8 @@
   orders carried out? The owner said that such a plan doesn't count as given once `undo` returns to an
   earlier week, but also that the limits of `undo` stay. So that `year` still can't be taken back,
   though the same weeks can if they're played by `next; next`.
+- Should snow that goes from severe to hard and back, all within one `next`, stop it? Worsening is new
+  trouble, but like the others it's judged against what was up when the weeks began, so it doesn't.
 
 ## Rules that must always hold
 1. How hard my reindeer have to dig depends only on the snow layers lying on their own pasture.
@@ -39,7 +41,7 @@
   rounded up to a whole percent, so it's still easy at 405.
 - Animals eat greens before lichen, and only greens fatten them. A mat under 40% doesn't fill them.
 - Where there's no snow, grazing animals also trample lichen.
-- A pasture needs rest when its mat is under 55%. The years given assume that nothing grazes it.
+- A pasture needs rest when its mat is under 55%.
 - A pasture is ruined while the whole percent that `range` shows is under 40, and no longer once it
   has grown back to 40. A report puts `(ruined)` after its years of rest.
 - Wherever the goals are shown, the row above Purse names the thinnest mat. Of pastures that show the
@@ -87,7 +89,6 @@
 - Once the weeks are passing, `next` only stops for a trouble that wasn't there before the first of
   them, after any plan was given. The one exception is the debt warning, which always stops it before
   the last week of autumn-winter, with the usual line about trouble. `week` never has that line.
-- Snow that was severe or LOCKED when the weeks began doesn't stop them by easing, or by worsening again.
 - `year` is `next` repeated to the end of autumn-summer, so what's new is judged afresh each season. It
   prints every report, but an overview only where it stops. It also stops after a report, before the
   new season's plan, if the season's last week left a new trouble. The year's last report has no line

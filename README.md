@@ -31,6 +31,8 @@ Type one command on each line. The first year comes with advice for each season.
 | `range`, `map`, `look PASTURE` | Shows the pastures, how they lie, or one of them and its snow |
 | `prices`, `goals`, `help`, `quit` | |
 
+The years of rest that a report or `look` gives assume no grazing, even by drifting animals.
+
 A digging effort of 520 or more at the camp is a trouble, whatever the feed. Once the animals can dig
 up less than half of what they need, that warning shows instead. Worsening to it is new trouble, and
 easing from it isn't. After a move, any warning about the new camp's digging or thin lichen is new,
@@ -96,19 +98,19 @@ It ends with the snow that the herd is standing on:
 - **Orders.** An order is obeyed, once, unless one of the game's reasons for refusing it applies. A
   move takes the camp and the animals at it, and a ration is set as ordered. `keep`, `stock` and
   `move A or B` are obeyed or refused like the sale, purchase or move that they stand for. A choice
-  never takes severe or LOCKED snow over better, or LOCKED over severe. A refused order, a
-  look or a line that isn't understood leaves the game as it was.
+  never takes severe or LOCKED snow over better, or LOCKED over severe. A refused order, a look or a
+  line that isn't understood leaves the game as it was.
 - **Plans.** Making, listing or skipping a plan costs nothing. The only orders that you didn't type
   are those of a plan that's due, in its season's first week. They're given in turn, once each, and
-  stop if one of them ends the game. Once any of a plan's orders is carried out,
-  nothing that you type makes one due in that week again, even `undo`. One that stopped with nothing
-  carried out only comes back if `undo` returns to an earlier week. No plan is used up for a week
-  that's still ahead, unless you skipped it. A line that isn't understood keeps the old plans.
+  stop if one of them ends the game. Once any of a plan's orders is carried out, nothing that you type
+  makes one due in that week again, even `undo`. One that stopped with nothing carried out only comes
+  back if `undo` returns to an earlier week. No plan is used up for a week that's still ahead, unless
+  you skipped it. A line that isn't understood keeps the old plans.
 - **Undo.** An order that you type and that's obeyed can be taken back straight afterward, unless it
   ends the game. `undo` either leaves the game alone, or puts it back as it was just before the last
-  command that changed it, luck included. It never puts plans back. It goes one step only, and reopens
-  no game that has ended. Looks, refused orders, `plan`, `skip` and lines that aren't understood don't
-  change what it would take back.
+  command that changed it, luck included. It never changes a plan's orders. It goes one step only, and
+  reopens no game that has ended. Looks, refused orders, `plan`, `skip` and lines that aren't
+  understood don't change what it would take back.
 - **Warnings about snow.** One is up just when the camp's snow keeps a fifth or more of their food
   from the animals, and it's the one about "less than half" just when that's so.
 - **Debt.** The trader takes the herd just when the family owes over 8,000 kr as winter begins. That
@@ -137,13 +139,16 @@ Passing either would stop the game, but no game is played for that long.
 
 ## What's only tested
 - The weather that a seed brings, and that the snow is gone by the end of summer.
-- That lichen comes back in the years of rest that a report gives.
+- That lichen comes back in the years of rest that a report gives, if nothing grazes it.
 - Drifting, the cost of journeys and gatherings, the chances of births, deaths and strays, which
   cause a loss is put down to, and prices.
 - That the printed goals, the season's report and the ending agree with `range` on which pastures
   are ruined, and that the ending is shown when the game is over.
 - Which command a line is read as, how far `next`, `week` and `year` play, and that blank lines are
   ignored.
+- Which troubles count as new, after a week, a move or a plan, and that a ration says when the store
+  is empty.
+- That the same orders in the same weeks give the herd, purse and pastures that they always have.
 - That a plan is kept as you typed it and comes due every year, and which refusals and troubles stop it.
 - That a skipped plan stays skipped for the year, and that no plan is begun once the game has ended.
 - That a game played by plans and `year` is the one that you'd get by typing the same orders. Tests
