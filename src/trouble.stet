@@ -52,14 +52,13 @@ pub fn is_last_chance(state: Game) -> Bool {
 
 fn holds(trouble: Trouble, state: Game) -> Bool {
   (herd, land) = (state.herd, state.pasture(state.camp))
-  appetite = herd.appetite_at(state.camp)
   match trouble {
     :hard_snow => land.snow.effort() >= hungry_effort and land.snow.digging() == :hard
     :severe_snow => land.snow.digging() is :severe | :locked
-    :thin_lichen =>
-      land.lichen_percent() < pasture.thin_percent and land.offer(appetite).greens < appetite / 2
-    :feed_low =>
-      state.store.kilograms < state.fed_last_week and state.store.runs_short(land, appetite)
+    :thin_lichen => land.lichen_percent() < pasture.thin_percent
+      and lacks_greens(land, herd.appetite_at(state.camp))
+    :feed_low => state.store.kilograms < state.fed_last_week
+      and state.store.runs_short(land, herd.appetite_at(state.camp))
     :starving => herd.starving() * 10 >= herd.size()
     :scattered => herd.count_at(state.camp) * 2 < herd.size()
     :debt => match state.week.season() {
@@ -68,4 +67,8 @@ fn holds(trouble: Trouble, state: Game) -> Bool {
       else => false
     }
   }
+}
+
+fn lacks_greens(land: pasture.Pasture, appetite: Size) -> Bool {
+  land.offer(appetite).greens < appetite / 2
 }
