@@ -281,6 +281,11 @@ fn play(edit state: Game, edit plans: Plans, edit undo: Undo, span: Span) -> Tex
     or (undo.leads_to(old state) and identical(plans, old plans))
     or (identical(undo, old undo) and identical(state, old state))
 
+  // A plan that's followed counts as given, and for good if any of its orders was carried out.
+  claim every follow_plan(then, _, orders, _) returned _ {
+    orders.is_empty() or plans.given.has(then.week.number)
+  }
+
   claim every Game.obey(then, _) returned _ {
     is_given_for_good(then.week.number, state, plans, undo)
   }
