@@ -1,13 +1,5 @@
 # Notes
 
-## Open questions about the spec
-- Should `undo` take back a `year` that thinned no mat, and then stopped at a plan with none of its
-  orders carried out? The owner said that such a plan doesn't count as given once `undo` returns to an
-  earlier week, but also that the limits of `undo` stay. So that `year` still can't be taken back,
-  though the same weeks can if they're played by `next; next`.
-- Should snow that goes from severe to hard and back, all within one `next`, stop it? Worsening is new
-  trouble, but like the others it's judged against what was up when the weeks began, so it doesn't.
-
 ## Rules that must always hold
 1. How hard my reindeer have to dig depends only on the snow layers lying on their own pasture.
 2. Every snowfall, every thaw and the freeze that follows it leave their mark in those layers, and
@@ -89,12 +81,14 @@
 - Once the weeks are passing, `next` only stops for a trouble that wasn't there before the first of
   them, after any plan was given. The one exception is the debt warning, which always stops it before
   the last week of autumn-winter, with the usual line about trouble. `week` never has that line.
+  So snow that goes from severe to hard and back within one `next` doesn't stop it.
 - `year` is `next` repeated to the end of autumn-summer, so what's new is judged afresh each season. It
   prints every report, but an overview only where it stops. It also stops after a report, before the
   new season's plan, if the season's last week left a new trouble. The year's last report has no line
   about trouble.
 - A `next`, `week` or `year` can be taken back, whole, unless it gave a plan or left any mat thinner, by
-  even a kilogram. Then there's nothing to take back, not even the order before it.
+  even a kilogram. Then there's nothing to take back, not even the order before it. A `year` that
+  reached a plan can't be taken back, even if none of its orders was carried out.
 - If a plan stops play before the week with none of its orders carried out, the game hasn't changed,
   so `undo` passes over that line. If it returns to an earlier week, that season's plan is due when its
   week comes again. An `undo` within the same week revives no plan.
