@@ -11,16 +11,18 @@ pub fn Player.new(seed: Int, years: game.Years = 10) -> Player {
   Player { state: Game(seed, years) }
 }
 
-// Types each of these commands, and returns the last answer.
+// Types one line, whatever is in it, and returns the answer.
+pub fn Player.enter(edit self, line: Str) -> Text {
+  expect not @is_done
+  reply = session.answer(edit @state, edit @plans, edit @undo, line)
+  @is_done = reply.is_last
+  reply.text
+}
+
+// Types each of these commands, which `;` parts, and returns the last answer.
 pub fn Player.say(edit self, commands: Str) -> Text {
   var text = ""
-  for line in commands.split(';') {
-    expect not @is_done
-    reply = session.answer(edit @state, edit @plans, edit @undo, line)
-    @is_done = reply.is_last
-    text = reply.text
-  }
-
+  for line in commands.split(';') { text = @enter(line) }
   text
 }
 

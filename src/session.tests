@@ -3,120 +3,110 @@ import ./weather
 import ./calendar
 import ./animal
 import ./feed
-import ./playing
-
-fn answer_unplanned(edit state: Game, line: Str) -> Reply {
-  var plans = Plans(), undo = Undo()
-  answer(edit state, edit plans, edit undo, line)
-}
-
-// Types each of these commands, and returns the last answer.
-fn type_in(edit state: Game, commands: Str) -> Text {
-  var text = ""
-  for line in commands.split(';') { text = answer_unplanned(edit state, line).text }
-  text
-}
+import ./playing { Player }
 
 // A game whose herd is on Pineheath, in the week that ice locked it.
-fn iced_in(seed: Int) -> Game {
-  var state = Game(seed, 10)
-  _ = type_in(edit state, "gather; sell 120 calves; next; move pineheath")
-  while state.pasture(:pineheath).snow.effort() < snow.locked_effort {
-    before = state.week.number
-    shown = type_in(edit state, "gather; keep 200 cows; keep 20 bulls; keep 10 calves; next")
-    if state.pasture(:pineheath).snow.effort() >= snow.locked_effort {
+fn iced_in(seed: Int) -> Player {
+  var player = Player(seed)
+  _ = player.say("gather; sell 120 calves; next; move pineheath")
+  while player.state.pasture(:pineheath).snow.effort() < snow.locked_effort {
+    before = player.state.week.number
+    shown = player.say("gather; keep 200 cows; keep 20 bulls; keep 10 calves; next")
+    if player.state.pasture(:pineheath).snow.effort() >= snow.locked_effort {
       expect shown.contains("! The animals at the camp can dig up less than half")
     }
 
-    expect state.week.number > before and not state.is_over()
+    expect player.state.week.number > before and not player.state.is_over()
   }
 
-  state
+  player
 }
 
 test "next stops in the week that ice locks the camp" {
-  state = iced_in(each(1..4))
-  expect weather.has_storm(state.seed, calendar.Week { number: state.week.number - 2 })
+  player = iced_in(each(1..4))
+  expect weather.has_storm(player.state.seed, calendar.Week {
+    number: player.state.week.number - 2,
+  })
 }
 
 test "next stops while there's still time to buy more feed" {
-  var state = iced_in(2)
-  shown = type_in(edit state, "buy 5; next")
+  var player = iced_in(2)
+  shown = player.say("buy 5; next")
   expect shown.starts_with("There's trouble") and shown.contains("less than a week of it left")
-  expect state.store.kilograms > 0
+  expect player.state.store.kilograms > 0
 }
 
 test "a herd that's taken off feed isn't said to rely on it" {
-  var state = Game(1, 10)
-  expect type_in(edit state, "buy 5; feed full; week").contains("relying on feed")
-  expect not type_in(edit state, "feed off; range").contains("relying on feed")
+  var player = Player(1)
+  expect player.say("buy 5; feed full; week").contains("relying on feed")
+  expect not player.say("feed off; range").contains("relying on feed")
 }
 
 test "after any move and ration, the warning about feed stands just if the week will use it up" {
-  var state = iced_in(2)
-  expect type_in(edit state, "buy 5; next").contains("relying on feed")
+  var player = iced_in(2)
+  expect player.say("buy 5; next").contains("relying on feed")
   orders = "move {each(Place.all).name}; feed {each(feed.Ration.all).name}"
-  is_warned = type_in(edit state, "{orders}; range").contains("relying on feed")
-  _ = type_in(edit state, "week")
-  expect is_warned == (state.store.kilograms == 0)
+  is_warned = player.say("{orders}; range").contains("relying on feed")
+  _ = player.say("week")
+  expect is_warned == (player.state.store.kilograms == 0)
 }
 
 test "a quiet season runs to its report" {
-  var state = Game(1, 10)
-  expect type_in(edit state, "next").starts_with("=== Report for the autumn of year 1 ===")
-  expect trouble.of(state).is_empty()
+  var player = Player(1)
+  expect player.say("next").starts_with("=== Report for the autumn of year 1 ===")
+  expect trouble.of(player.state).is_empty()
 }
 
 test "a herd that's left behind is reported as scattered" {
-  var state = Game(1, 10)
-  shown = type_in(edit state, "next; next; move gullcape; next; next")
+  var player = Player(1)
+  shown = player.say("next; next; move gullcape; next; next")
   expect shown.contains("! Most of the herd is away from the camp.")
 }
 
 test "selling the last animal ends the game" {
-  var state = Game(1, 10)
-  _ = type_in(edit state, "gather; sell 200 cows; sell 130 calves")
-  reply = answer_unplanned(edit state, "sell 20 bulls")
-  expect reply.is_last and reply.text.contains("nothing to hand on.\nYou lose.")
+  var player = Player(1)
+  _ = player.say("gather; sell 200 cows; sell 130 calves")
+  shown = player.say("sell 20 bulls")
+  expect player.is_done and shown.contains("nothing to hand on.\nYou lose.")
 }
 
 test "a herd that dies out gets a last report, and ends the game" {
-  var state = Game(2, 10)
-  _ = type_in(edit state, "gather; sell 199 cows; sell 130 calves; sell 20 bulls")
-  var reply = Reply { text: "" }
-  while not reply.is_last {
+  var player = Player(2)
+  _ = player.say("gather; sell 199 cows; sell 130 calves; sell 20 bulls")
+  var shown = ""
+  while not player.is_done {
     // The last cow is driven back and forth until she starves.
-    _ = type_in(edit state, "move ravenwood; move gullcape; ".repeat(10) + "gather")
-    reply = answer_unplanned(edit state, "week")
+    _ = player.say("move ravenwood; move gullcape; ".repeat(10) + "gather")
+    shown = player.say("week")
   }
 
-  expect reply.text.starts_with("=== Report") and reply.text.contains("found = 0\n")
-  expect reply.text.contains("nothing to hand on.\nYou lose.")
+  expect shown.starts_with("=== Report") and shown.contains("found = 0\n")
+  expect shown.contains("nothing to hand on.\nYou lose.")
 }
 
 test "a debt past the limit is only called in as winter begins" {
-  var state = Game(1, 10)
-  _ = type_in(edit state, "buy 76; feed off; next")
-  expect state.crowns < -game.credit_limit and not state.is_over()
+  var player = Player(1)
+  _ = player.say("buy 76; feed off; next")
+  expect player.state.crowns < -game.credit_limit and not player.state.is_over()
 
-  var thrifty = copy state
-  expect type_in(edit state, "move pineheath; next; next").contains("The trader takes the herd.")
-  _ = type_in(edit thrifty, "gather; sell 100 calves; move pineheath; next")
-  expect thrifty.week.season() == :winter and not thrifty.is_over()
+  var thrifty = copy player
+  expect player.say("move pineheath; next; next").contains("The trader takes the herd.")
+  _ = thrifty.say("gather; sell 100 calves; move pineheath; next")
+  expect thrifty.state.week.season() == :winter and not thrifty.state.is_over()
 }
 
 test "a gathering on credit in winter's first week doesn't lose the herd" {
-  var state = Game(1, 10)
-  _ = type_in(edit state, "gather; sell 100 calves; move pineheath; next; next")
-  expect state.week.season() == :winter and state.week.of_season() == 1
-  _ = type_in(edit state, "buy {(state.crowns + game.credit_limit) / 260}; gather")
-  expect state.crowns < -game.credit_limit and not state.is_over()
+  var player = Player(1)
+  _ = player.say("gather; sell 100 calves; move pineheath; next; next")
+  expect player.state.week.season() == :winter and player.state.week.of_season() == 1
+  _ = player.say("buy {(player.state.crowns + game.credit_limit) / 260}; gather")
+  expect player.state.crowns < -game.credit_limit and not player.state.is_over()
 }
 
 test "the handover names each goal that was missed" {
-  var state = Game(1, 1)
-  var shown = type_in(edit state, "gather; sell 100 cows; move pineheath")
-  while not state.is_over() { shown = type_in(edit state, "next") }
+  var player = Player(1, years: 1)
+  var shown = player.say("gather; sell 100 cows; move pineheath")
+  while not player.state.is_over() { shown = player.say("next") }
   expect shown.contains(
     "your daughter takes over the herd.\nThere are too few cows to keep a family.\nYou lose."
   )
@@ -131,15 +121,15 @@ fn goal_rows(text: Str) -> List<Text> {
 fn short_rows(text: Str) -> List<Text> { goal_rows(text).filter(row => row.ends_with("SHORT")) }
 
 // Sells 90 calves, types these commands and plays out the first year. Returns the last answer.
-fn first_year(edit state: Game, commands: Str = "") -> Text {
-  var shown = type_in(edit state, "gather; sell 90 calves; {commands}")
-  while state.week.year() == 1 and not state.is_over() { shown = type_in(edit state, "next") }
+fn first_year(edit player: Player, commands: Str = "") -> Text {
+  var shown = player.say("gather; sell 90 calves; {commands}")
+  while player.state.week.year() == 1 and not player.state.is_over() { shown = player.say("next") }
   shown
 }
 
 fn one_year_game(seed: Int, commands: Str = "") -> Text {
-  var state = Game(seed, 1)
-  first_year(edit state, commands)
+  var player = Player(seed, years: 1)
+  first_year(edit player, commands)
 }
 
 fn closing_words(text: Str) -> List<Str> {
@@ -148,10 +138,10 @@ fn closing_words(text: Str) -> List<Str> {
 }
 
 test "a new game's thinnest mat is the first of nine that are alike, just above the purse" {
-  var state = Game(2, 10)
-  rows = goal_rows(type_in(edit state, "goals"))
+  var player = Player(2)
+  rows = goal_rows(player.say("goals"))
   expect rows[3..] == ["Thinnest mat (Gullcape) 40% 60%", "Purse 0 kr 5,000 kr"]
-  expect goal_rows(welcome(state)) == rows
+  expect goal_rows(welcome(player.state)) == rows
 }
 
 test "one ruined pasture loses a game that meets every other goal" {
@@ -214,33 +204,33 @@ test "the handover speaks of ruin before debts" {
 }
 
 test "ruin doesn't end a game early" {
-  var state = Game(1, 2)
-  shown = first_year(edit state, "move cloudmire")
+  var player = Player(1, years: 2)
+  shown = first_year(edit player, "move cloudmire")
   expect shown.starts_with("=== Report for the autumn-summer of year 1 ===")
   expect shown.contains("Cloudmire 13 years (ruined)")
-  expect shown.contains("Year 2 of 2") and not state.is_over()
-  expect short_rows(type_in(edit state, "goals")) == ["Thinnest mat (Cloudmire) 40% 13% SHORT"]
+  expect shown.contains("Year 2 of 2") and not player.state.is_over()
+  expect short_rows(player.say("goals")) == ["Thinnest mat (Cloudmire) 40% 13% SHORT"]
 }
 
 test "a pasture that has grown back is no longer ruined" {
-  var state = Game(11, 2)
-  expect first_year(edit state).contains("Birchvale 4 years (ruined)")
-  shown = type_in(edit state, "gather; move cloudmire; next")
+  var player = Player(11, years: 2)
+  expect first_year(edit player).contains("Birchvale 4 years (ruined)")
+  shown = player.say("gather; move cloudmire; next")
   expect shown.contains("Birchvale 4 years") and not shown.contains("ruined")
-  expect goal_rows(type_in(edit state, "goals")).has("Thinnest mat (Birchvale) 40% 41%")
+  expect goal_rows(player.say("goals")).has("Thinnest mat (Birchvale) 40% 41%")
 }
 
 test "the other two endings show the thinnest mat, but have no lines about ruin" {
-  var state = Game(1, 2)
-  _ = first_year(edit state, "move cloudmire")
-  _ = type_in(edit state, "gather")
-  sales = animal.Kind.all.map(kind => "sell {state.herd.count(kind)} {kind.many}").join("; ")
-  most_feed = (state.crowns + game.credit_limit) / game.feed_price(:autumn)
+  var player = Player(1, years: 2)
+  _ = first_year(edit player, "move cloudmire")
+  _ = player.say("gather")
+  sales = animal.Kind.all.map(kind => "sell {player.state.herd.count(kind)} {kind.many}").join("; ")
+  most_feed = (player.state.crowns + game.credit_limit) / game.feed_price(:autumn)
   (commands, last_words) =
     each((sales, "nothing to hand on."), ("buy {most_feed}", "The trader takes the herd."))
 
-  var shown = type_in(edit state, commands)
-  while not state.is_over() { shown = type_in(edit state, "next") }
+  var shown = player.say(commands)
+  while not player.state.is_over() { shown = player.say("next") }
   expect short_rows(shown).any(row => row.starts_with("Thinnest mat (Cloudmire)"))
   expect shown.ends_with("{last_words}\nYou lose.") and not shown.contains("is ruined")
 }
@@ -256,11 +246,11 @@ fn printed_mats(state: Game) -> List<(Text, Int)> {
 }
 
 test "week by week, the goals, the report and the ending agree with the mats that range shows" {
-  var state = Game(each(1..4), 1)
-  _ = type_in(edit state, "gather; sell 90 calves; move {each(Place.all).name}")
-  while not state.is_over() {
-    shown = type_in(edit state, "week")
-    mats = printed_mats(state)
+  var player = Player(each(1..4), years: 1)
+  _ = player.say("gather; sell 90 calves; move {each(Place.all).name}")
+  while not player.state.is_over() {
+    shown = player.say("week")
+    mats = printed_mats(player.state)
     var thinnest = mats[0]
     for (name, percent) in mats {
       if percent < thinnest.1 { thinnest = (name, percent) }
@@ -273,63 +263,62 @@ test "week by week, the goals, the report and the ending agree with the mats tha
     }
 
     mark = if thinnest.1 < 40 { " SHORT" } else { "" }
-    goals = if state.is_over() { shown } else { type_in(edit state, "goals") }
+    goals = if player.state.is_over() { shown } else { player.say("goals") }
     expect goal_rows(goals)[3] == "Thinnest mat ({thinnest.0}) 40% {thinnest.1}%{mark}"
   }
 }
 
 test "an order that would bankrupt the family is followed by a warning" {
-  var state = Game(1, 10)
-  expect not type_in(edit state, "buy 58").contains("the trader will take the herd")
-  expect type_in(edit state, "buy 1").contains("the trader will take the herd")
+  var player = Player(1)
+  expect not player.say("buy 58").contains("the trader will take the herd")
+  expect player.say("buy 1").contains("the trader will take the herd")
 }
 
 test "keep, stock and a choice of pastures can be typed by hand" {
-  var state = Game(1, 10)
-  expect type_in(edit state, "keep 200 cows") == "There's nothing to sell."
-  expect type_in(edit state, "keep 40 calves") == "You have to gather the herd before you can sell."
-  expect type_in(edit state, "gather; keep 40 calves").starts_with("The buyer pays 7,788 kr")
-  expect state.herd.count(:calf) == 40
-  expect type_in(edit state, "buy 2").starts_with("You pay 340 kr.")
-  expect type_in(edit state, "stock 5").starts_with("You pay 510 kr.")
-  expect state.store.kilograms == 5000
-  expect type_in(edit state, "stock 5") == "There's nothing to buy."
-  expect type_in(edit state, "move lakemoor or pineheath")
-    == "You drive 260 reindeer 2 legs to Lakemoor."
-  expect type_in(edit state, "move lakemoor or pineheath") == "The camp is already there."
+  var player = Player(1)
+  expect player.say("keep 200 cows") == "There's nothing to sell."
+  expect player.say("keep 40 calves") == "You have to gather the herd before you can sell."
+  expect player.say("gather; keep 40 calves").starts_with("The buyer pays 7,788 kr")
+  expect player.state.herd.count(:calf) == 40
+  expect player.say("buy 2").starts_with("You pay 340 kr.")
+  expect player.say("stock 5").starts_with("You pay 510 kr.")
+  expect player.state.store.kilograms == 5000
+  expect player.say("stock 5") == "There's nothing to buy."
+  expect player.say("move lakemoor or pineheath") == "You drive 260 reindeer 2 legs to Lakemoor."
+  expect player.say("move lakemoor or pineheath") == "The camp is already there."
 }
 
 test "with no buyer, keep is only refused if it has something to sell" {
-  var state = Game(1, 10)
-  _ = type_in(edit state, "move pineheath; " + "week; ".repeat(34) + "gather")
-  cows = state.herd.count(:cow)
-  expect type_in(edit state, "keep {cows} cows") == "There's nothing to sell."
-  expect type_in(edit state, "keep {cows - 1} cows") == "No buyer comes until autumn."
+  var player = Player(1)
+  _ = player.say("move pineheath; " + "week; ".repeat(34) + "gather")
+  cows = player.state.herd.count(:cow)
+  expect player.say("keep {cows} cows") == "There's nothing to sell."
+  expect player.say("keep {cows - 1} cows") == "No buyer comes until autumn."
 }
 
 test "stock rounds up to whole tonnes, and is refused like a purchase" {
-  var state = iced_in(2)
-  _ = type_in(edit state, "buy 5; week")
-  expect 2000 < state.store.kilograms < 3000
-  expect type_in(edit state, "stock {each(0, 2)}") == "There's nothing to buy."
-  expect type_in(edit state, "stock 3").starts_with("You pay 260 kr.")
-  expect type_in(edit state, "stock {Int.max_value()}") == type_in(edit state, "buy 999")
+  var player = iced_in(2)
+  _ = player.say("buy 5; week")
+  expect 2000 < player.state.store.kilograms < 3000
+  expect player.say("stock {each(0, 2)}") == "There's nothing to buy."
+  expect player.say("stock 3").starts_with("You pay 260 kr.")
+  expect player.say("stock {Int.max_value()}") == player.say("buy 999")
 }
 
 // A game whose range has easy, hard, severe and LOCKED pastures at once.
-fn in_mixed_snow() -> Game {
-  var state = Game(32, 10)
-  shown = type_in(edit state, "gather; sell 90 calves; next; move pineheath; next; next; next")
+fn in_mixed_snow() -> Player {
+  var player = Player(32)
+  shown = player.say("gather; sell 90 calves; next; move pineheath; next; next; next")
   expect ["easy (", "hard (", "severe (", "LOCKED ("].all(word => shown.contains(word))
-  state
+  player
 }
 
 test "a choice of pastures goes by the digging and the percents that range shows" {
   is_iced = each(true, false)
-  state = if is_iced { iced_in(2) } else { in_mixed_snow() }
-  range = views.range(state)
+  player = if is_iced { iced_in(2) } else { in_mixed_snow() }
+  range = views.range(player.state)
   hardships = range.lines()[1..].map(playing.hardship)
-  mats = printed_mats(state)
+  mats = printed_mats(player.state)
   if is_iced { expect range.count("LOCKED") >= 2 and hardships.has(0) }
 
   for a, first in Place.all {
@@ -340,9 +329,9 @@ test "a choice of pastures goes by the digging and the percents that range shows
         hardships[b] < hardships[a]
       }
 
-      var chosen = copy state, named = copy state
-      expect type_in(edit chosen, "move {first.name} or {second.name}")
-        == type_in(edit named, "move {(if is_second { second } else { first }).name}")
+      var chosen = copy player, named = copy player
+      expect chosen.say("move {first.name} or {second.name}")
+        == named.say("move {(if is_second { second } else { first }).name}")
     }
   }
 }
@@ -359,10 +348,10 @@ test "the same orders in the same weeks always give the same herd, purse and pas
     + "w;".repeat(12)
     + "g; m s; f off;"
     + "w;".repeat(18)
-  var state = Game(seed, 10)
-  _ = type_in(edit state, year.repeat(3) + "range")
-  expect views.head_count(state) == heads and state.crowns == crowns
-  expect state.pastures.map(land => land.lichen / 1000) == lichen
+  var player = Player(seed)
+  _ = player.say(year.repeat(3) + "range")
+  expect views.head_count(player.state) == heads and player.state.crowns == crowns
+  expect player.state.pastures.map(land => land.lichen / 1000) == lichen
 }
 
 const idle_lines = [
@@ -373,12 +362,13 @@ const idle_lines = [
 ]
 
 test "a mistyped line, a refused order and a look leave the game as it was" {
-  var state = Game(1, 10)
-  _ = type_in(edit state, "buy 9; feed {each(feed.Ration.all).name}; week")
-  var untouched = copy state
-  for line in idle_lines { expect not answer_unplanned(edit state, line).is_last }
-  expect state.store == untouched.store and state.herd == untouched.herd
-  expect type_in(edit state, "next") == type_in(edit untouched, "next")
+  var player = Player(1)
+  _ = player.say("buy 9; feed {each(feed.Ration.all).name}; week")
+  var untouched = copy player
+  for line in idle_lines { _ = player.say(line) }
+  expect not player.is_done
+  expect player.state.store == untouched.state.store and player.state.herd == untouched.state.herd
+  expect player.say("next") == untouched.say("next")
 }
 
 type Count = Int where 1 <= it <= 400
@@ -418,20 +408,26 @@ fn printed_counts(text: Str) -> List<List<Int>> {
 }
 
 fn play_and_audit(seed: Int, steps: [Step]) {
-  var state = Game(seed, 2), reported = 350
+  var player = Player(seed, years: 2), reported = 350, reported_by_week = Map<Int, Int>()
   for line in steps.flat_map(step => step.lines()) {
-    before = copy state
-    reply = answer_unplanned(edit state, line)
-    expect not reply.text.is_empty() and not reply.text.ends_with("\n")
+    before = copy player.state
+    reported_by_week[before.week.number] = reported
+    shown = player.enter(line)
+    state = player.state
+    expect not shown.is_empty() and not shown.ends_with("\n")
     if state.week == before.week { expect state.pastures == before.pastures }
-    if state.store.kilograms > before.store.kilograms { expect state.crowns < before.crowns }
-    if state.week.number == before.week.number + 1 {
-      expect state.store.kilograms == before.store.kilograms - state.fed_last_week
-      expect state.fed_last_week <= before.herd.appetite_at(before.camp)
+
+    // A scribble may happen to be `undo`, whose reports no longer count, or to make a plan, whose
+    // orders are mixed in with the weeks.
+    (is_taken_back, has_plan) = (shown.starts_with("You take back"), shown.contains("Plan: "))
+    if is_taken_back {
+      reported = reported_by_week.get(state.week.number) else panic("a line was typed that week")
+    } else if not has_plan {
+      audit_store(before, state)
     }
 
     // The printed reports follow on from each other, and the last one leads to today's book.
-    counts = printed_counts(reply.text)
+    counts = printed_counts(shown)
     for figures in counts {
       [opening, born, sold, died, strayed, found, closing] = figures else panic("seven numbers")
       expect opening == reported
@@ -440,10 +436,18 @@ fn play_and_audit(seed: Int, steps: [Step]) {
     }
 
     // Only `year` plays on after a report, and then its last week has brought trouble.
-    has_played_on = reply.text.contains("before the year's end") and state.week.of_season() > 1
-    if not counts.is_empty() and not has_played_on { expect reported == state.herd.size() }
+    has_played_on = shown.contains("before the year's end") and state.week.of_season() > 1
+    if not (counts.is_empty() or has_played_on or has_plan) { expect reported == state.herd.size() }
     expect state.herd.book.opening == reported
-    if reply.is_last { return }
+    if player.is_done { return }
+  }
+}
+
+fn audit_store(before: Game, after: Game) {
+  if after.store.kilograms > before.store.kilograms { expect after.crowns < before.crowns }
+  if after.week.number == before.week.number + 1 {
+    expect after.store.kilograms == before.store.kilograms - after.fed_last_week
+    expect after.fed_last_week <= before.herd.appetite_at(before.camp)
   }
 }
 
@@ -456,3 +460,16 @@ test "whatever is typed, only time changes the land, only buying fills the store
 }
 
 test "the reports add up when year plays on past the last of them" { play_and_audit(0, [:year]) }
+
+test "the reports add up after one is taken back, and around a plan's sale" {
+  lines = [
+    "buy 55",
+    "feed full",
+    "next",
+    "undo",
+    "plan autumn-winter g, s 9 cows, s 999 cows",
+    "y",
+    "y",
+  ]
+  play_and_audit(1, lines.map(line => Step.scribble(line)))
+}
