@@ -35,6 +35,10 @@ fn Game.pass_until(edit self, season: Season) {
   while @week.season() != season { _ = @pass_week() }
 }
 
+fn Game.pass_until_locked(edit self, place: Place) {
+  while @pasture(place).snow.effort() < snow.locked_effort { _ = @pass_week() }
+}
+
 test "most of a herd stays at a good camp" {
   var game = Game(each(1..4), 1)
   _ = game.pass_season()
@@ -59,7 +63,7 @@ test "of two meadows, the herd drifts to the one with fewer insects" {
 
 test "the herd leaves a locked pasture for one where it can dig" {
   var game = Game(each(1..4), 3)
-  while game.pasture(:lakemoor).snow.effort() < snow.locked_effort { _ = game.pass_week() }
+  game.pass_until_locked(:lakemoor)
   game = game.settled_on(:lakemoor)
   for _ in 0..6 { _ = game.pass_week() }
   expect game.herd.count_at(:ravenwood) > game.herd.count_at(:lakemoor)
@@ -179,7 +183,7 @@ test "feed is bought with the purse and then on credit, and is dearer in winter"
 
 test "feed holds a herd together on a locked pasture, and keeps it alive" {
   var hungry = Game(each(1..4), 3)
-  while hungry.pasture(:pineheath).snow.effort() < snow.locked_effort { _ = hungry.pass_week() }
+  hungry.pass_until_locked(:pineheath)
   hungry = Game { ..hungry.settled_on(:pineheath), crowns: 20_000 }
   var fed = copy hungry
   _ = fed.obey(:buy(100))
@@ -207,7 +211,7 @@ test "a full ration holds a herd on a poor pasture, with grass next door" {
 // A game in its first winter, with the herd on Pineheath under ice and this much feed in the store.
 fn locked_in(kilograms: Size) -> Game {
   var game = Game(2, 3), store = feed.Store()
-  while game.pasture(:pineheath).snow.effort() < snow.locked_effort { _ = game.pass_week() }
+  game.pass_until_locked(:pineheath)
   store.add(kilograms)
   Game { ..game.settled_on(:pineheath), store }
 }

@@ -3,7 +3,8 @@ import ./animal { Kind }
 import ./command
 import ./feed { Ration }
 import ./places { Place }
-import ./playing { Player, expect_in_order }
+import ./playing { Player }
+import ./printed { expect_in_order, rethink, row_of, stop_line }
 import ./trouble
 import ./views
 
@@ -31,8 +32,6 @@ test "a plan that isn't understood says what to type, and keeps the old one" {
   expect player.say(line).starts_with(advice)
   expect player.say("plan") == listed
 }
-
-const rethink = "\n\nYou stop to rethink the plan.\n\n  Pasture"
 
 test "a plan that's due ends the overview, and can be skipped" {
   var player = Player(1)
@@ -149,14 +148,8 @@ const winter_plan = "plan autumn-winter gather, keep 200 cows, keep 16 bulls, ke
 const round = "plan autumn move birchvale; {winter_plan}; plan spring gather, move sunslope; "
   + "plan spring-summer move gullcape; plan autumn-summer move cloudmire"
 
-const trouble_line = "There's trouble, so you stop before the year's end.\n\n  Pasture"
-
 fn reports_and_overviews(text: Str) -> (Int, Int) {
   (text.count("=== Report"), text.count("Digging\n"))
-}
-
-fn is_locked_at(text: Str, title: Str, effort: Int) -> Bool {
-  text.lines().any(row => row.contains(title) and row.contains("LOCKED ({effort})"))
 }
 
 test "year plays the round, with every report and one overview" {
@@ -192,9 +185,10 @@ test "year stops in the week that ice locks the camp" {
     "Plan: keep 200 cows\nThe buyer pays 1,923 kr",
     "You drive 266 reindeer 2 legs to Lakemoor.",
     "Report for the autumn-winter of",
-    trouble_line,
+    stop_line("year"),
   ])
-  expect reports_and_overviews(shown) == (2, 1) and is_locked_at(shown, "Lakemoor", 1238)
+  expect reports_and_overviews(shown) == (2, 1)
+  expect row_of(shown, :lakemoor).digging == "LOCKED (1238)"
   expect player.date() == "Year 2 of 10, winter, week 5 of 10." and player.state.crowns == 14_257
 }
 
@@ -202,7 +196,7 @@ test "year stops when a plan drives the herd back onto the ice, and doesn't give
   var player = Player(2)
   iced = player.say("{winter_plan}; plan spring-winter move pineheath, buy 3; year")
   expect player.date() == "Year 1 of 10, winter, week 6 of 10."
-    and is_locked_at(iced, "Pineheath", 1073)
+  expect row_of(iced, :pineheath).digging == "LOCKED (1073)"
   expect player.say("gather; move pineheath or ravenwood")
     == "You drive 265 reindeer 2 legs to Ravenwood."
 
@@ -228,7 +222,7 @@ test "a trouble in a season's last week stops year before the next season's plan
   shown = player.say("year")
   expect_in_order(shown, [
     "Report for the spring-winter of",
-    trouble_line,
+    stop_line("year"),
     "! One animal in ten is starving.",
   ])
   expect shown.ends_with("\nPlan due: gather, move sunslope")
@@ -248,7 +242,7 @@ test "a trouble in the year's last week needs no line" {
 test "year ends with the game, when the trader takes the herd" {
   var player = Player(1)
   warned = player.say("buy 76; feed off; move pineheath; year")
-  expect reports_and_overviews(warned) == (1, 1) and warned.contains(trouble_line)
+  expect reports_and_overviews(warned) == (1, 1) and warned.contains(stop_line("year"))
 
   shown = player.say("year")
   expect player.is_done and shown.contains("The trader takes the herd.")
@@ -284,13 +278,6 @@ fn Typist.cross_off(edit self) {
   if not @due().is_empty() { @crossed_off.add((week.year(), week.season())) }
 }
 
-// How bad the digging is in a pasture's row of the range, and its percent.
-fn Typist.read_row(self, place: Place) -> (Int, Int) {
-  range = views.range(@player.state)
-  row = range.lines()[Int(place) + 1]
-  (playing.hardship(row), row.cut('%').0.words().last()?.to_int() else panic("a percent"))
-}
-
 fn Typist.give(edit self, order: Order) -> Text {
   match order {
     :keep(count, kind) => {
@@ -307,11 +294,12 @@ fn Typist.give(edit self, order: Order) -> Text {
       if tonnes > 0 { @player.say("buy {tonnes}") } else { "There's nothing to buy." }
     }
     :move_either(first, second) => {
-      ((hardship, percent), (other_hardship, other_percent)) = (@read_row(first), @read_row(second))
-      is_first = if hardship == other_hardship {
-        percent >= other_percent
+      range = views.range(@player.state)
+      (one, other) = (row_of(range, first), row_of(range, second))
+      is_first = if one.hardship() == other.hardship() {
+        one.percent >= other.percent
       } else {
-        hardship < other_hardship
+        one.hardship() < other.hardship()
       }
 
       @player.say("move {(if is_first { first } else { second }).name}")

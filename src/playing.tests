@@ -29,17 +29,3 @@ pub fn Player.say(edit self, commands: Str) -> Text {
 pub fn Player.date(self) -> Text { views.status(@state).cut('\n').0 }
 
 pub fn Player.purse_and_store(self) -> (Int, Int) { (@state.crowns, @state.store.kilograms) }
-
-// How bad the digging is in this row of the range. Bare ground, easy and hard count alike.
-pub fn hardship(row: Str) -> Int {
-  if row.contains("LOCKED") { 2 } else if row.contains("severe") { 1 } else { 0 }
-}
-
-// Expects each of these pieces, in this order.
-pub fn expect_in_order(text: Str, pieces: [Str]) {
-  var rest = text
-  for piece in pieces {
-    expect rest.contains(piece)
-    rest = rest.cut_text(piece).1 else panic("it has the piece")
-  }
-}

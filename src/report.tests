@@ -1,4 +1,5 @@
 import ./places { Place }
+import ./printed
 
 fn next_report(edit state: Game) -> Text {
   loop {
@@ -24,12 +25,9 @@ test "the printed head count adds up, from the herd before to the herd after" {
     _ = state.obey(:gather)
     surplus = if state.week.season() == :autumn { min(state.herd.count(:calf), 20) } else { 0 }
     if surplus > 0 { _ = state.obey(:sell(surplus, :calf)) }
-    printed = row(next_report(edit state), "Head count")
-    [opening, born, sold, died, strayed, found, closing] =
-      printed.words().filter_map(word => word.to_int()) else panic("seven numbers")
-    expect opening == before and closing == state.herd.size()
-    expect opening + born - sold - died - strayed + found == closing
-    expect sold == surplus
+    [count] = printed.head_counts(next_report(edit state)) else panic("one head count")
+    expect count.opening == before and count.closing == state.herd.size()
+    expect count.adds_up() and count.sold == surplus
   }
 }
 
@@ -72,8 +70,8 @@ test "a report gives the change in condition since the last one" {
   for place in [Place.sunslope, :pineheath, :lakemoor, :pineheath, :sunslope, :gullcape] {
     before = state.herd.condition() / 10  // The journey counts toward the season.
     _ = state.obey(:move(place))
-    printed = row(next_report(edit state), "Condition")
-    expect printed.split_text(", with").first() is some(start)
+    shown = row(next_report(edit state), "Condition")
+    expect shown.split_text(", with").first() is some(start)
       and start.ends_with(trend(before, state))
   }
 }
@@ -103,7 +101,7 @@ test "the spring's report counts the calves" {
   }
 
   report = next_report(edit state)
-  born = row(report, "Head count").words().get(2) else panic("a count")
+  born = printed.head_counts(report)[0].born
   expect row(report, "Calves") == "{born} born, {state.herd.count(:calf)} in the herd"
 }
 

@@ -4,6 +4,7 @@ import ./calendar
 import ./animal
 import ./feed
 import ./playing { Player }
+import ./printed
 
 // A game whose herd is on Pineheath, in the week that ice locked it.
 fn iced_in(seed: Int) -> Player {
@@ -235,25 +236,16 @@ test "the other two endings show the thinnest mat, but have no lines about ruin"
   expect shown.ends_with("{last_words}\nYou lose.") and not shown.contains("is ruined")
 }
 
-// Each pasture's name and percent, as `range` prints them.
-fn printed_mats(state: Game) -> List<(Text, Int)> {
-  range = views.range(state)
-  range.lines()[1..].map(row => {
-    name = row[2..].cut(' ').0
-    percent = row.cut('%').0.words().last()?.to_int() else panic("a percent")
-    ("{name}", percent)
-  })
-}
-
 test "week by week, the goals, the report and the ending agree with the mats that range shows" {
   var player = Player(each(1..4), years: 1)
   _ = player.say("gather; sell 90 calves; move {each(Place.all).name}")
   while not player.state.is_over() {
     shown = player.say("week")
-    mats = printed_mats(player.state)
-    var thinnest = mats[0]
-    for (name, percent) in mats {
-      if percent < thinnest.1 { thinnest = (name, percent) }
+    rows = printed.range_rows(views.range(player.state))
+    var thinnest = rows[0]
+    for row in rows {
+      (name, percent) = (row.title, row.percent)
+      if percent < thinnest.percent { thinnest = row }
       expect shown.contains("{name} is ruined") == (percent < 40 and shown.contains("takes over"))
       if shown.cut_text("Needs rest").1 is some(rest) {
         needs = rest.cut_text("\n\n").0.replace("\n", ",")
@@ -262,9 +254,9 @@ test "week by week, the goals, the report and the ending agree with the mats tha
       }
     }
 
-    mark = if thinnest.1 < 40 { " SHORT" } else { "" }
+    mark = if thinnest.percent < 40 { " SHORT" } else { "" }
     goals = if player.state.is_over() { shown } else { player.say("goals") }
-    expect goal_rows(goals)[3] == "Thinnest mat ({thinnest.0}) 40% {thinnest.1}%{mark}"
+    expect goal_rows(goals)[3] == "Thinnest mat ({thinnest.title}) 40% {thinnest.percent}%{mark}"
   }
 }
 
@@ -317,14 +309,14 @@ test "a choice of pastures goes by the digging and the percents that range shows
   is_iced = each(true, false)
   player = if is_iced { iced_in(2) } else { in_mixed_snow() }
   range = views.range(player.state)
-  hardships = range.lines()[1..].map(playing.hardship)
-  mats = printed_mats(player.state)
+  rows = printed.range_rows(range)
+  hardships = rows.map(row => row.hardship())
   if is_iced { expect range.count("LOCKED") >= 2 and hardships.has(0) }
 
   for a, first in Place.all {
     for b, second in Place.all {
       is_second = if hardships[a] == hardships[b] {
-        mats[b].1 > mats[a].1
+        rows[b].percent > rows[a].percent
       } else {
         hardships[b] < hardships[a]
       }
@@ -401,12 +393,6 @@ fn Step.lines(self) -> List<Text> {
   }
 }
 
-// The numbers in the head count of each report in this text.
-fn printed_counts(text: Str) -> List<List<Int>> {
-  rows = text.lines().filter(line => line.starts_with("Head count"))
-  rows.map(row => row.words().filter_map(word => word.to_int()))
-}
-
 fn play_and_audit(seed: Int, steps: [Step]) {
   var player = Player(seed, years: 2), reported = 350, reported_by_week = Map<Int, Int>()
   for line in steps.flat_map(step => step.lines()) {
@@ -427,12 +413,10 @@ fn play_and_audit(seed: Int, steps: [Step]) {
     }
 
     // The printed reports follow on from each other, and the last one leads to today's book.
-    counts = printed_counts(shown)
-    for figures in counts {
-      [opening, born, sold, died, strayed, found, closing] = figures else panic("seven numbers")
-      expect opening == reported
-      expect opening + born - sold - died - strayed + found == closing
-      reported = closing
+    counts = printed.head_counts(shown)
+    for count in counts {
+      expect count.opening == reported and count.adds_up()
+      reported = count.closing
     }
 
     // Only `year` plays on after a report, and then its last week has brought trouble.

@@ -2,15 +2,12 @@
 import ./calendar { Season }
 import ./feed { Ration }
 import ./places { Place }
-import ./playing { Player, expect_in_order }
+import ./playing { Player }
+import ./printed { camp_row, expect_in_order, rethink, stop_line }
 
 const debt_warning = "\n! Unless you sell, the trader will take the herd"
 const hard_warning = "\n! The snow at the camp keeps the animals from digging up enough."
 const severe_warning = "\n! The animals at the camp can dig up less than half of what they need."
-
-fn stop_line(span: Str) -> Text {
-  "There's trouble, so you stop before the {span}'s end.\n\n  Pasture"
-}
 
 const short_sale = "buy 70; plan autumn-winter gather, sell 5 calves; year"
 
@@ -40,20 +37,16 @@ test "a command that's typed in the last week of autumn-winter plays it" {
 
 const start = "g; sell 90 calves; n; m p"
 
-fn camp_row(overview: Str) -> Str {
-  (overview.cut_text("\n* ").1 else panic("no range is shown")).cut('\n').0
-}
-
 test "year stops for hard snow while the herd is still fat, and again when it worsens" {
   var player = Player(54)
   hard = player.say("{start}; y")
   expect player.date() == "Year 1 of 10, winter, week 3 of 10."
-  expect_in_order(camp_row(hard), ["Pineheath", "hard (561)"])
+  expect camp_row(hard).title == "Pineheath" and camp_row(hard).digging == "hard (561)"
   expect_in_order(hard, [stop_line("year"), "fat (83)", hard_warning])
 
   severe = player.say("y")
   expect player.date() == "Year 1 of 10, spring-winter, week 7 of 9."
-  expect camp_row(severe).contains("severe (709)") and not severe.contains(hard_warning)
+  expect camp_row(severe).digging == "severe (709)" and not severe.contains(hard_warning)
   expect_in_order(severe, [
     "Report for the winter",
     severe_warning,
@@ -65,22 +58,22 @@ test "hard snow is a trouble from an effort of 520, whatever the feed" {
   var player = Player(144)
   shown = player.say("{start}; {each("y", "feed off; y", "buy 60; y")}")
   expect player.date() == "Year 1 of 10, winter, week 9 of 10."
-  expect camp_row(shown).contains("hard (520)") and shown.contains(hard_warning)
+  expect camp_row(shown).digging == "hard (520)" and shown.contains(hard_warning)
 }
 
 test "an effort of 519 is no trouble" {
   var player = Player(482), walker = Player(482)
   passed = walker.say("{start}; n; w; w; w; w")
   expect walker.date() == "Year 1 of 10, winter, week 5 of 10."
-  expect camp_row(passed).contains("hard (519)") and not passed.contains("\n!")
+  expect camp_row(passed).digging == "hard (519)" and not passed.contains("\n!")
 
-  expect camp_row(player.say("{start}; y")).contains("hard (532)")
+  expect camp_row(player.say("{start}; y")).digging == "hard (532)"
   expect player.date() == "Year 1 of 10, winter, week 6 of 10."
 }
 
 test "next stops for hard snow once" {
   var player = Player(32)
-  expect camp_row(player.say("{start}; n; n")).contains("hard (532)")
+  expect camp_row(player.say("{start}; n; n")).digging == "hard (532)"
   expect player.date() == "Year 1 of 10, winter, week 4 of 10."
   expect player.say("n").contains(hard_warning)
   expect player.date() == "Year 1 of 10, spring-winter, week 1 of 9."
@@ -127,7 +120,6 @@ test "next plays no week on snow that costs a fifth of the food, or half, withou
 }
 
 const no_feed = "\nThere's no feed in the store."
-const rethink = "\n\nYou stop to rethink the plan."
 
 test "a move from ice to ice is warned of" {
   var player = Player(2)
@@ -146,7 +138,7 @@ test "a plan that moves from ice to ice stops for a rethink" {
     "LOCKED (1159)",
     "Feed: 16 t",
   ])
-  expect camp_row(shown).contains("LOCKED (1186)")
+  expect camp_row(shown).digging == "LOCKED (1186)"
   expect player.date() == "Year 1 of 10, spring-winter, week 1 of 9."
 }
 
@@ -231,5 +223,6 @@ test "a choice of pastures goes by the digging before the mat" {
 
   expect player.say("undo").contains(hard_warning)
   expect_in_order(player.say("m p or g"), ["to Gullcape.", hard_warning])
-  expect_in_order(camp_row(player.say("range")), ["58%", "hard (621)"])
+  camp = camp_row(player.say("range"))
+  expect camp.percent == 58 and camp.digging == "hard (621)"
 }

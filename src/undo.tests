@@ -1,5 +1,6 @@
 // Games in which the player takes commands back.
-import ./playing { Player, expect_in_order }
+import ./playing { Player }
+import ./printed { expect_in_order }
 
 const nothing = "There's nothing that you can take back."
 
