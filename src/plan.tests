@@ -3,7 +3,7 @@ import ./animal { Kind }
 import ./command
 import ./feed { Ration }
 import ./places { Place }
-import ./playing { Player }
+import ./playing { Player, round }
 import ./printed { expect_in_order, rethink, row_of, stop_line }
 import ./trouble
 import ./views
@@ -119,20 +119,6 @@ test "too few animals, too little money or no buyer stops play too" {
   expect player.state.week.number == weeks and player.state.store.ration == :topup
 }
 
-test "a plan stops play just if it leaves a trouble that wasn't there before it" {
-  (commands, is_stopped) = each(
-    ("plan autumn buy 60, feed off", true),
-    ("plan autumn buy 60, move birchvale", true),
-    ("plan autumn buy 60, gather, keep 40 calves", false),
-    ("buy 60; plan autumn buy 1", false),
-  )
-  var player = Player(1)
-  shown = player.say("{commands}; week")
-  expect shown.contains("! Unless you sell")
-  expect shown.contains(rethink) == is_stopped
-  expect player.state.week.number == if is_stopped { 0 } else { 1 }
-}
-
 test "a plan that sells the last animal ends the game at once" {
   var player = Player(1)
   shown = player.say(
@@ -141,112 +127,6 @@ test "a plan that sells the last animal ends the game at once" {
   expect shown.contains("You keep 0 cows, 0 bulls, 0 calves.\n\n=== The end ===")
   expect shown.contains("The last of your reindeer is gone") and not shown.contains("Report")
   expect player.is_done and player.purse_and_store() == (49_459, 0)
-}
-
-const winter_plan = "plan autumn-winter gather, keep 200 cows, keep 16 bulls, keep 50 calves, move pineheath or lakemoor"
-
-const round = "plan autumn move birchvale; {winter_plan}; plan spring gather, move sunslope; "
-  + "plan spring-summer move gullcape; plan autumn-summer move cloudmire"
-
-fn reports_and_overviews(text: Str) -> (Int, Int) {
-  (text.count("=== Report"), text.count("Digging\n"))
-}
-
-test "year plays the round, with every report and one overview" {
-  var player = Player(1)
-  shown = player.say("{round}; year")
-  expect shown.starts_with("Plan: move birchvale\nThe camp is already there.\n")
-  expect_in_order(shown, [
-    "Report for the autumn of",
-    "Plan: keep 200 cows\nThere's nothing to sell.",
-    "Plan: keep 16 bulls\nThe buyer pays 831 kr",
-    "Plan: keep 50 calves\nThe buyer pays 7,497 kr",
-    "Plan: move pineheath or lakemoor\nYou drive 265 reindeer 1 leg to Pineheath.",
-    "Report for the autumn-summer of",
-    "Year 2 of 10, autumn, week 1 of 7.\nHerd: 211 cows, 40 bulls, 153 calves",
-    "Purse: 828 kr",
-  ])
-  expect reports_and_overviews(shown) == (8, 1) and not shown.contains("trouble")
-  expect shown.ends_with("\nPlan due: move birchvale")
-}
-
-test "the last year's reports are followed by the ending" {
-  var player = Player(1, years: 1)
-  shown = player.say("{round}; year")
-  expect reports_and_overviews(shown) == (8, 0)
-  expect_in_order(shown, ["Report for the autumn-summer of", "\n\n=== The end ==="])
-  expect player.is_done and shown.ends_with("You win.")
-}
-
-test "year stops in the week that ice locks the camp" {
-  var player = Player(1)
-  shown = player.say("{round}; year; year")
-  expect_in_order(shown, [
-    "Plan: keep 200 cows\nThe buyer pays 1,923 kr",
-    "You drive 266 reindeer 2 legs to Lakemoor.",
-    "Report for the autumn-winter of",
-    stop_line("year"),
-  ])
-  expect reports_and_overviews(shown) == (2, 1)
-  expect row_of(shown, :lakemoor).digging == "LOCKED (1238)"
-  expect player.date() == "Year 2 of 10, winter, week 5 of 10." and player.state.crowns == 14_257
-}
-
-test "year stops when a plan drives the herd back onto the ice, and doesn't give it again" {
-  var player = Player(2)
-  iced = player.say("{winter_plan}; plan spring-winter move pineheath, buy 3; year")
-  expect player.date() == "Year 1 of 10, winter, week 6 of 10."
-  expect row_of(iced, :pineheath).digging == "LOCKED (1073)"
-  expect player.say("gather; move pineheath or ravenwood")
-    == "You drive 265 reindeer 2 legs to Ravenwood."
-
-  expect_in_order(player.say("year"), [
-    "Report for the winter of",
-    "You drive 241 reindeer 2 legs to Pineheath.",
-    "\n! The animals at the camp can dig up less than half",
-    "Plan: buy 3\nYou pay 780 kr.",
-    rethink,
-  ])
-  expect player.date() == "Year 1 of 10, spring-winter, week 1 of 9."
-    and player.state.crowns == 7542
-
-  expect not player.say("week").contains("Plan")
-  expect player.date() == "Year 1 of 10, spring-winter, week 2 of 9."
-    and player.state.crowns == 7542
-}
-
-test "a trouble in a season's last week stops year before the next season's plan" {
-  var player = Player(23)
-  expect player.say("{round}; year").contains("! The snow at the camp")
-
-  shown = player.say("year")
-  expect_in_order(shown, [
-    "Report for the spring-winter of",
-    stop_line("year"),
-    "! One animal in ten is starving.",
-  ])
-  expect shown.ends_with("\nPlan due: gather, move sunslope")
-  expect player.date() == "Year 1 of 10, spring, week 1 of 5."
-  expect player.state.crowns == 7284 and player.state.camp == :pineheath
-  expect player.say("year").starts_with("Plan: gather\n")
-}
-
-test "a trouble in the year's last week needs no line" {
-  var player = Player(1)
-  before = player.say("{round};" + "week;".repeat(51) + "stock 5; feed full; range")
-  shown = player.say("year")
-  expect not before.contains("relying on feed") and shown.contains("relying on feed")
-  expect reports_and_overviews(shown) == (1, 1) and not shown.contains("trouble")
-}
-
-test "year ends with the game, when the trader takes the herd" {
-  var player = Player(1)
-  warned = player.say("buy 76; feed off; move pineheath; year")
-  expect reports_and_overviews(warned) == (1, 1) and warned.contains(stop_line("year"))
-
-  shown = player.say("year")
-  expect player.is_done and shown.contains("The trader takes the herd.")
-  expect reports_and_overviews(shown) == (1, 0) and not shown.contains("trouble")
 }
 
 test "the help names the new commands, and its sample plan is understood" {

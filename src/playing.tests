@@ -2,6 +2,7 @@
 import ./game { Game }
 import ./plan { Plans }
 import ./session
+import ./snow
 import ./undo { Undo }
 import ./views
 
@@ -29,3 +30,29 @@ pub fn Player.say(edit self, commands: Str) -> Text {
 pub fn Player.date(self) -> Text { views.status(@state).cut('\n').0 }
 
 pub fn Player.purse_and_store(self) -> (Int, Int) { (@state.crowns, @state.store.kilograms) }
+
+// Plays the first autumn, and moves to Pineheath for the winter.
+pub const usual_start = "g; sell 90 calves; n; m p"
+
+pub const winter_plan = "plan autumn-winter gather, keep 200 cows, keep 16 bulls, keep 50 calves, move pineheath or lakemoor"
+
+// The plans for an ordinary year.
+pub const round = "plan autumn move birchvale; {winter_plan}; plan spring gather, move sunslope; "
+  + "plan spring-summer move gullcape; plan autumn-summer move cloudmire"
+
+// A game whose herd is on Pineheath, in the week that ice locked it.
+pub fn iced_in(seed: Int) -> Player {
+  var player = Player(seed)
+  _ = player.say("gather; sell 120 calves; next; move pineheath")
+  while player.state.pasture(:pineheath).snow.effort() < snow.locked_effort {
+    before = player.state.week.number
+    shown = player.say("gather; keep 200 cows; keep 20 bulls; keep 10 calves; next")
+    if player.state.pasture(:pineheath).snow.effort() >= snow.locked_effort {
+      expect shown.contains("! The animals at the camp can dig up less than half")
+    }
+
+    expect player.state.week.number > before and not player.state.is_over()
+  }
+
+  player
+}

@@ -11,12 +11,24 @@ pub fn expect_in_order(text: Str, pieces: [Str]) {
   }
 }
 
+pub const debt_warning = "\n! Unless you sell, the trader will take the herd"
+pub const hard_warning = "\n! The snow at the camp keeps the animals from digging up enough."
+
+pub const severe_warning =
+  "\n! The animals at the camp can dig up less than half of what they need."
+
+pub const no_feed = "\nThere's no feed in the store."
+
 // A plan has stopped play, and the overview follows.
 pub const rethink = "\n\nYou stop to rethink the plan.\n\n  Pasture"
 
 // Trouble has stopped a "season" or a "year", and the overview follows.
 pub fn stop_line(span: Str) -> Text {
   "There's trouble, so you stop before the {span}'s end.\n\n  Pasture"
+}
+
+pub fn reports_and_overviews(text: Str) -> (Int, Int) {
+  (text.count("=== Report"), text.count("Digging\n"))
 }
 
 // One pasture in the range. `digging` is a word and an effort, as in "hard (520)", or else "-".

@@ -1,68 +1,7 @@
-import ./snow
-import ./weather
-import ./calendar
 import ./animal
 import ./feed
-import ./playing { Player }
+import ./playing { Player, iced_in }
 import ./printed
-
-// A game whose herd is on Pineheath, in the week that ice locked it.
-fn iced_in(seed: Int) -> Player {
-  var player = Player(seed)
-  _ = player.say("gather; sell 120 calves; next; move pineheath")
-  while player.state.pasture(:pineheath).snow.effort() < snow.locked_effort {
-    before = player.state.week.number
-    shown = player.say("gather; keep 200 cows; keep 20 bulls; keep 10 calves; next")
-    if player.state.pasture(:pineheath).snow.effort() >= snow.locked_effort {
-      expect shown.contains("! The animals at the camp can dig up less than half")
-    }
-
-    expect player.state.week.number > before and not player.state.is_over()
-  }
-
-  player
-}
-
-test "next stops in the week that ice locks the camp" {
-  player = iced_in(each(1..4))
-  expect weather.has_storm(player.state.seed, calendar.Week {
-    number: player.state.week.number - 2,
-  })
-}
-
-test "next stops while there's still time to buy more feed" {
-  var player = iced_in(2)
-  shown = player.say("buy 5; next")
-  expect shown.starts_with("There's trouble") and shown.contains("less than a week of it left")
-  expect player.state.store.kilograms > 0
-}
-
-test "a herd that's taken off feed isn't said to rely on it" {
-  var player = Player(1)
-  expect player.say("buy 5; feed full; week").contains("relying on feed")
-  expect not player.say("feed off; range").contains("relying on feed")
-}
-
-test "after any move and ration, the warning about feed stands just if the week will use it up" {
-  var player = iced_in(2)
-  expect player.say("buy 5; next").contains("relying on feed")
-  orders = "move {each(Place.all).name}; feed {each(feed.Ration.all).name}"
-  is_warned = player.say("{orders}; range").contains("relying on feed")
-  _ = player.say("week")
-  expect is_warned == (player.state.store.kilograms == 0)
-}
-
-test "a quiet season runs to its report" {
-  var player = Player(1)
-  expect player.say("next").starts_with("=== Report for the autumn of year 1 ===")
-  expect trouble.of(player.state).is_empty()
-}
-
-test "a herd that's left behind is reported as scattered" {
-  var player = Player(1)
-  shown = player.say("next; next; move gullcape; next; next")
-  expect shown.contains("! Most of the herd is away from the camp.")
-}
 
 test "selling the last animal ends the game" {
   var player = Player(1)
@@ -258,12 +197,6 @@ test "week by week, the goals, the report and the ending agree with the mats tha
     goals = if player.state.is_over() { shown } else { player.say("goals") }
     expect goal_rows(goals)[3] == "Thinnest mat ({thinnest.title}) 40% {thinnest.percent}%{mark}"
   }
-}
-
-test "an order that would bankrupt the family is followed by a warning" {
-  var player = Player(1)
-  expect not player.say("buy 58").contains("the trader will take the herd")
-  expect player.say("buy 1").contains("the trader will take the herd")
 }
 
 test "keep, stock and a choice of pastures can be typed by hand" {

@@ -1,207 +1,19 @@
-// The warnings that a player gets, and where they stop play.
-import ./calendar { Season }
+// The warnings that a player gets. Where they stop play is in stops.tests.
 import ./feed { Ration }
-import ./places { Place }
-import ./playing { Player }
-import ./printed { camp_row, expect_in_order, rethink, stop_line }
-
-const debt_warning = "\n! Unless you sell, the trader will take the herd"
-const hard_warning = "\n! The snow at the camp keeps the animals from digging up enough."
-const severe_warning = "\n! The animals at the camp can dig up less than half of what they need."
-
-const short_sale = "buy 70; plan autumn-winter gather, sell 5 calves; year"
-
-test "year stops before the trader comes, in time for a sale that saves the herd" {
-  var player = Player(1)
-  expect_in_order(player.say(short_sale), [stop_line("year"), "Purse: -8,184 kr", debt_warning])
-  expect player.date() == "Year 1 of 10, autumn-winter, week 8 of 8."
-
-  _ = player.say("gather; sell 40 calves; next")
-  expect player.date() == "Year 1 of 10, winter, week 1 of 10."
-  expect player.state.crowns == -6219 and not player.is_done
-}
-
-test "next stops before the trader comes, however old the warning" {
-  var player = Player(1)
-  shown = player.say("buy 70; next; next")
-  expect_in_order(shown, [stop_line("season"), "Purse: -8,400 kr", debt_warning])
-  expect player.date() == "Year 1 of 10, autumn-winter, week 8 of 8."
-}
-
-test "a command that's typed in the last week of autumn-winter plays it" {
-  var player = Player(1)
-  shown = player.say("{short_sale}; {each("year", "next", "week")}")
-  expect shown.count("=== Report") == 1 and not shown.contains("trouble")
-  expect player.is_done and shown.contains("You owe 9,684 kr as winter begins.")
-}
-
-const start = "g; sell 90 calves; n; m p"
-
-test "year stops for hard snow while the herd is still fat, and again when it worsens" {
-  var player = Player(54)
-  hard = player.say("{start}; y")
-  expect player.date() == "Year 1 of 10, winter, week 3 of 10."
-  expect camp_row(hard).title == "Pineheath" and camp_row(hard).digging == "hard (561)"
-  expect_in_order(hard, [stop_line("year"), "fat (83)", hard_warning])
-
-  severe = player.say("y")
-  expect player.date() == "Year 1 of 10, spring-winter, week 7 of 9."
-  expect camp_row(severe).digging == "severe (709)" and not severe.contains(hard_warning)
-  expect_in_order(severe, [
-    "Report for the winter",
-    severe_warning,
-    "! One animal in ten is starving.",
-  ])
-}
-
-test "hard snow is a trouble from an effort of 520, whatever the feed" {
-  var player = Player(144)
-  shown = player.say("{start}; {each("y", "feed off; y", "buy 60; y")}")
-  expect player.date() == "Year 1 of 10, winter, week 9 of 10."
-  expect camp_row(shown).digging == "hard (520)" and shown.contains(hard_warning)
-}
-
-test "an effort of 519 is no trouble" {
-  var player = Player(482), walker = Player(482)
-  passed = walker.say("{start}; n; w; w; w; w")
-  expect walker.date() == "Year 1 of 10, winter, week 5 of 10."
-  expect camp_row(passed).digging == "hard (519)" and not passed.contains("\n!")
-
-  expect camp_row(player.say("{start}; y")).digging == "hard (532)"
-  expect player.date() == "Year 1 of 10, winter, week 6 of 10."
-}
-
-test "next stops for hard snow once" {
-  var player = Player(32)
-  expect camp_row(player.say("{start}; n; n")).digging == "hard (532)"
-  expect player.date() == "Year 1 of 10, winter, week 4 of 10."
-  expect player.say("n").contains(hard_warning)
-  expect player.date() == "Year 1 of 10, spring-winter, week 1 of 9."
-}
-
-test "severe snow that eases to hard doesn't stop play" {
-  var player = Player(32)
-  expect player.say("{start}; n; n; n;" + "w;".repeat(9) + "range").contains(severe_warning)
-
-  var walker = copy player
-  expect walker.say("w; w").contains(hard_warning)
-  expect player.say("n").starts_with("=== Report for the spring of")
-}
-
-// The share of their food that the snow lets the animals at the camp dig up.
-fn Player.reach(self) -> Int { snow.reach(@state.pasture(@state.camp).snow.effort()) }
-
-test "next plays no week on snow that costs a fifth of the food, or half, without that warning" (
-  seed: Int,
-  camp: Place,
-  ration: Ration,
-) {
-  var player = Player(seed, years: 1)
-  var shown = player.say("{start}; move {camp.name}; buy 20; feed {ration.name}; range")
-  while not player.is_done {
-    expect shown.contains(hard_warning) == (50 <= player.reach() <= 80)
-    expect shown.contains(severe_warning) == (player.reach() < 50)
-
-    least = if shown.contains(severe_warning) {
-      0
-    } else if shown.contains(hard_warning) {
-      50
-    } else {
-      81
-    }
-
-    var walker = copy player
-    shown = player.say("next")
-    while walker.state.week != player.state.week {
-      expect walker.reach() >= least
-      _ = walker.state.pass_week()
-    }
-  }
-}
-
-const no_feed = "\nThere's no feed in the store."
+import ./playing { Player, iced_in, usual_start }
+import ./printed { camp_row, expect_in_order, hard_warning, no_feed, severe_warning }
 
 test "a move from ice to ice is warned of" {
   var player = Player(2)
-  shown = player.say("{start}; n; n; m l")
+  shown = player.say("{usual_start}; n; n; m l")
   expect shown.starts_with("You drive 204 reindeer 1 leg to Lakemoor.")
   expect shown.ends_with(severe_warning)
 }
 
-test "a plan that moves from ice to ice stops for a rethink" {
-  var player = Player(2)
-  shown = player.say("{start}; n; n; plan spring-winter move lakemoor; stock 30; n; n")
-  expect_in_order(shown, [
-    "You drive 197 reindeer 1 leg to Lakemoor.",
-    severe_warning,
-    rethink,
-    "LOCKED (1159)",
-    "Feed: 16 t",
-  ])
-  expect camp_row(shown).digging == "LOCKED (1186)"
-  expect player.date() == "Year 1 of 10, spring-winter, week 1 of 9."
-}
-
-test "a plan that comes back to the ice that it left is warned, but doesn't stop" {
-  var player = Player(2)
-  shown = player.say("{start}; n; n; plan spring-winter m l, m p; stock 30; n; w")
-  expect_in_order(shown, [
-    "to Lakemoor.",
-    severe_warning,
-    "to Pineheath.",
-    severe_warning,
-    "  Pasture",
-  ])
-  expect player.date() == "Year 1 of 10, spring-winter, week 2 of 9."
-}
-
 test "a ration from an empty store is set, and says that there's no feed" {
   var player = Player(2)
-  shown = player.say("{start}; n; n; m l; f full")
+  shown = player.say("{usual_start}; n; n; m l; f full")
   expect shown.contains("Feed: 0 t (full)") and shown.ends_with(no_feed)
-}
-
-test "an empty store stops no plan" {
-  var player = Player(1)
-  expect player.say("plan autumn feed full, stock 5; week").count(no_feed) == 1
-  expect player.date() == "Year 1 of 10, autumn, week 2 of 7." and player.state.crowns == 4150
-}
-
-// A herd that has eaten Gullcape and Cloudmire thin, as this season of its second year begins.
-fn on_worn_range(seed: Int, season: Season) -> Player {
-  var player = Player(seed)
-  _ = player.say("g; sell 130 calves; m g;" + "w;".repeat(25) + "g; m c;" + "w;".repeat(27) + "g")
-  _ = player.say("keep 100 cows; m b")
-  while player.state.week.season() != season { _ = player.say("w") }
-  player
-}
-
-fn land_warnings(text: Str) -> List<Str> {
-  text.lines().filter(line => line.starts_with("! ") and line.contains(" at the camp "))
-}
-
-test "between any two pastures, a move gives the new camp's warnings, and they stop a plan" {
-  var shared = Set<Text>()
-  for (seed, season) in [(1, Season.spring_winter), (2, :winter), (3, :spring), (4, :spring)] {
-    var player = on_worn_range(seed, season)
-    for from in Place.all {
-      left = player.say("g; move {from.name}; range")
-      for to in Place.all.filter(place => place != from) {
-        var typist = copy player, planner = copy player
-        moved = typist.say("move {to.name}")
-        overview = typist.say("range")
-        warned = land_warnings(overview)
-        expect land_warnings(moved) == warned
-
-        planned = planner.say("plan {season.title} move {to.name}; week")
-        expect planned.contains(rethink) == moved.contains("\n! ")
-        for line in warned.filter(line => left.contains(line)) { shared.add(line) }
-      }
-    }
-  }
-
-  // Each of the three warnings was tried with both camps having it.
-  expect shared.size == 3
 }
 
 test "a ration says that there's no feed just when it promises some that isn't there" {
@@ -216,7 +28,7 @@ test "a ration says that there's no feed just when it promises some that isn't t
 
 test "a choice of pastures goes by the digging before the mat" {
   var player = Player(32)
-  moved = player.say("{start}; n; n; n; m l or r")
+  moved = player.say("{usual_start}; n; n; n; m l or r")
   expect moved.starts_with("You drive 192 reindeer 2 legs to Ravenwood.")
     and not moved.contains("!")
   expect player.say("undo; m b or l").contains("to Lakemoor.")
@@ -225,4 +37,31 @@ test "a choice of pastures goes by the digging before the mat" {
   expect_in_order(player.say("m p or g"), ["to Gullcape.", hard_warning])
   camp = camp_row(player.say("range"))
   expect camp.percent == 58 and camp.digging == "hard (621)"
+}
+
+test "a herd that's taken off feed isn't said to rely on it" {
+  var player = Player(1)
+  expect player.say("buy 5; feed full; week").contains("relying on feed")
+  expect not player.say("feed off; range").contains("relying on feed")
+}
+
+test "after any move and ration, the warning about feed stands just if the week will use it up" {
+  var player = iced_in(2)
+  expect player.say("buy 5; next").contains("relying on feed")
+  orders = "move {each(Place.all).name}; feed {each(Ration.all).name}"
+  is_warned = player.say("{orders}; range").contains("relying on feed")
+  _ = player.say("week")
+  expect is_warned == (player.state.store.kilograms == 0)
+}
+
+test "a herd that's left behind is reported as scattered" {
+  var player = Player(1)
+  shown = player.say("next; next; move gullcape; next; next")
+  expect shown.contains("! Most of the herd is away from the camp.")
+}
+
+test "an order that would bankrupt the family is followed by a warning" {
+  var player = Player(1)
+  expect not player.say("buy 58").contains("the trader will take the herd")
+  expect player.say("buy 1").contains("the trader will take the herd")
 }
