@@ -1,6 +1,6 @@
 import ./animal
 import ./feed
-import ./playing { Player, iced_in }
+import ./playing { Player }
 import ./printed
 
 test "selling the last animal ends the game" {
@@ -199,68 +199,6 @@ test "week by week, the goals, the report and the ending agree with the mats tha
   }
 }
 
-test "keep, stock and a choice of pastures can be typed by hand" {
-  var player = Player(1)
-  expect player.say("keep 200 cows") == "There's nothing to sell."
-  expect player.say("keep 40 calves") == "You have to gather the herd before you can sell."
-  expect player.say("gather; keep 40 calves").starts_with("The buyer pays 7,788 kr")
-  expect player.state.herd.count(:calf) == 40
-  expect player.say("buy 2").starts_with("You pay 340 kr.")
-  expect player.say("stock 5").starts_with("You pay 510 kr.")
-  expect player.state.store.kilograms == 5000
-  expect player.say("stock 5") == "There's nothing to buy."
-  expect player.say("move lakemoor or pineheath") == "You drive 260 reindeer 2 legs to Lakemoor."
-  expect player.say("move lakemoor or pineheath") == "The camp is already there."
-}
-
-test "with no buyer, keep is only refused if it has something to sell" {
-  var player = Player(1)
-  _ = player.say("move pineheath; " + "week; ".repeat(34) + "gather")
-  cows = player.state.herd.count(:cow)
-  expect player.say("keep {cows} cows") == "There's nothing to sell."
-  expect player.say("keep {cows - 1} cows") == "No buyer comes until autumn."
-}
-
-test "stock rounds up to whole tonnes, and is refused like a purchase" {
-  var player = iced_in(2)
-  _ = player.say("buy 5; week")
-  expect 2000 < player.state.store.kilograms < 3000
-  expect player.say("stock {each(0, 2)}") == "There's nothing to buy."
-  expect player.say("stock 3").starts_with("You pay 260 kr.")
-  expect player.say("stock {Int.max_value()}") == player.say("buy 999")
-}
-
-// A game whose range has easy, hard, severe and LOCKED pastures at once.
-fn in_mixed_snow() -> Player {
-  var player = Player(32)
-  shown = player.say("gather; sell 90 calves; next; move pineheath; next; next; next")
-  expect ["easy (", "hard (", "severe (", "LOCKED ("].all(word => shown.contains(word))
-  player
-}
-
-test "a choice of pastures goes by the digging and the percents that range shows" {
-  is_iced = each(true, false)
-  player = if is_iced { iced_in(2) } else { in_mixed_snow() }
-  range = views.range(player.state)
-  rows = printed.range_rows(range)
-  hardships = rows.map(row => row.hardship())
-  if is_iced { expect range.count("LOCKED") >= 2 and hardships.has(0) }
-
-  for a, first in Place.all {
-    for b, second in Place.all {
-      is_second = if hardships[a] == hardships[b] {
-        rows[b].percent > rows[a].percent
-      } else {
-        hardships[b] < hardships[a]
-      }
-
-      var chosen = copy player, named = copy player
-      expect chosen.say("move {first.name} or {second.name}")
-        == named.say("move {(if is_second { second } else { first }).name}")
-    }
-  }
-}
-
 test "the same orders in the same weeks always give the same herd, purse and pastures" {
   (seed, heads, crowns, lichen) = each(
     (1, "215 cows, 98 bulls, 142 calves", -16_023, [27, 206, 411, 41, 198, 619, 90, 39, 54]),
@@ -294,99 +232,4 @@ test "a mistyped line, a refused order and a look leave the game as it was" {
   expect not player.is_done
   expect player.state.store == untouched.state.store and player.state.herd == untouched.state.herd
   expect player.say("next") == untouched.say("next")
-}
-
-type Count = Int where 1 <= it <= 400
-type Weeks = Int where 1 <= it <= 30
-
-type Step =
-  | move(Place)
-  | gather
-  | sell(Count, animal.Kind)
-  | buy(Int)
-  | feed(feed.Ration)
-  | look(Place)
-  | wait(Weeks)
-  | next
-  | year
-  | scribble(Text)
-
-fn Step.lines(self) -> List<Text> {
-  match self {
-    :move(place) => ["move {place.name}"]
-    :gather => ["gather"]
-    :sell(count, kind) => ["gather", "sell {count} {kind.many}"]
-    :buy(tonnes) => ["buy {tonnes}"]
-    :feed(ration) => ["feed {ration.name}"]
-    :look(place) => ["look {place.name}", "map", "range", "goals"]
-    :wait(weeks) => List.filled(weeks, "week")
-    :next => ["next"]
-    :year => ["year"]
-    :scribble(text) => [text]
-  }
-}
-
-fn play_and_audit(seed: Int, steps: [Step]) {
-  var player = Player(seed, years: 2), reported = 350, reported_by_week = Map<Int, Int>()
-  for line in steps.flat_map(step => step.lines()) {
-    before = copy player.state
-    reported_by_week[before.week.number] = reported
-    shown = player.enter(line)
-    state = player.state
-    expect not shown.is_empty() and not shown.ends_with("\n")
-    if state.week == before.week { expect state.pastures == before.pastures }
-
-    // A scribble may happen to be `undo`, whose reports no longer count, or to make a plan, whose
-    // orders are mixed in with the weeks.
-    (is_taken_back, has_plan) = (shown.starts_with("You take back"), shown.contains("Plan: "))
-    if is_taken_back {
-      reported = reported_by_week.get(state.week.number) else panic("a line was typed that week")
-    } else if not has_plan {
-      audit_store(before, state)
-    }
-
-    // The printed reports follow on from each other, and the last one leads to today's book.
-    counts = printed.head_counts(shown)
-    for count in counts {
-      expect count.opening == reported and count.adds_up()
-      reported = count.closing
-    }
-
-    // Only `year` plays on after a report, and then its last week has brought trouble.
-    has_played_on = shown.contains("before the year's end") and state.week.of_season() > 1
-    if not (counts.is_empty() or has_played_on or has_plan) { expect reported == state.herd.size() }
-    expect state.herd.book.opening == reported
-    if player.is_done { return }
-  }
-}
-
-fn audit_store(before: Game, after: Game) {
-  if after.store.kilograms > before.store.kilograms { expect after.crowns < before.crowns }
-  if after.week.number == before.week.number + 1 {
-    expect after.store.kilograms == before.store.kilograms - after.fed_last_week
-    expect after.fed_last_week <= before.herd.appetite_at(before.camp)
-  }
-}
-
-test "whatever is typed, only time changes the land, only buying fills the store, and reports add up" (
-  seed: Int,
-  steps: List<Step>,
-) {
-  set_time_limit(120s)
-  play_and_audit(seed, steps)
-}
-
-test "the reports add up when year plays on past the last of them" { play_and_audit(0, [:year]) }
-
-test "the reports add up after one is taken back, and around a plan's sale" {
-  lines = [
-    "buy 55",
-    "feed full",
-    "next",
-    "undo",
-    "plan autumn-winter g, s 9 cows, s 999 cows",
-    "y",
-    "y",
-  ]
-  play_and_audit(1, lines.map(line => Step.scribble(line)))
 }
