@@ -85,3 +85,11 @@ pub fn head_counts(text: Str) -> List<HeadCount> {
     HeadCount { opening, born, sold, died, strayed, found, closing }
   })
 }
+
+// The rows of the goals that this text shows, without their padding.
+pub fn goal_rows(text: Str) -> List<Text> {
+  goals = text.cut_text("You have\n").1 else panic("no goals are shown")
+  goals.cut_text("\n\n").0.lines().map(row => row.words().list().join(" "))
+}
+
+pub fn short_rows(text: Str) -> List<Text> { goal_rows(text).filter(row => row.ends_with("SHORT")) }
