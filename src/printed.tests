@@ -19,6 +19,10 @@ pub const severe_warning =
 
 pub const no_feed = "\nThere's no feed in the store."
 
+pub const nothing_taken_back = "There's nothing that you can take back."
+
+pub fn taken_back(command: Str) -> Text { "You take back: {command}\n\n" }
+
 // A plan has stopped play, and the overview follows.
 pub const rethink = "\n\nYou stop to rethink the plan.\n\n  Pasture"
 

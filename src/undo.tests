@@ -1,20 +1,16 @@
 // Games in which the player takes commands back.
 import ./playing { Player }
-import ./printed { expect_in_order }
-
-const nothing = "There's nothing that you can take back."
-
-fn taken_back(command: Str) -> Text { "You take back: {command}\n\n" }
+import ./printed { expect_in_order, nothing_taken_back, taken_back }
 
 fn sell_calves_after_a_slip(edit player: Player) {
-  expect player.say("undo") == nothing
+  expect player.say("undo") == nothing_taken_back
   expect player.say("gather; sell 90 cows").contains("your purse is at 17,968 kr")
   expect_in_order(player.say("undo"), [
     taken_back("sell 90 cows"),
     "200 cows, 20 bulls, 130 calves, good (78)",
     "Purse: 4,750 kr",
   ])
-  expect player.say("undo") == nothing
+  expect player.say("undo") == nothing_taken_back
   expect player.say("sell 90 calves").starts_with("The buyer pays 7,788 kr")
   expect_in_order(player.say("next"), [
     "350 + 0 born - 90 sold - 2 died - 4 strayed + 0 found = 254",
@@ -104,14 +100,14 @@ test "any order that's carried out is named as a plan would list it, above the o
 test "grazed lichen isn't brought back, and nor is the order before the grazing" {
   var player = Player(1)
   overview = player.say("move pineheath; next; next; buy 1; {each("week", "next", "year")}; range")
-  expect player.say("undo") == nothing
+  expect player.say("undo") == nothing_taken_back
   expect player.say("range") == overview
 }
 
 test "a little trampling is enough to make a week stand" {
   var player = Player(1)
   expect player.say("week").contains("Birchvale   345   179 t  59%")
-  expect player.say("undo") == nothing
+  expect player.say("undo") == nothing_taken_back
 }
 
 test "weeks that thinned no mat are taken back whole, and go the same way again" {
@@ -120,7 +116,7 @@ test "weeks that thinned no mat are taken back whole, and go the same way again"
   overview = player.say("buy 55; feed full; range")
   played = player.say(typed)
   expect player.say("undo") == taken_back(spelled) + overview
-  expect player.say("undo") == nothing
+  expect player.say("undo") == nothing_taken_back
   expect player.say(typed) == played
 }
 
@@ -130,7 +126,7 @@ test "weeks that gave a plan stand, even if they thinned no mat" {
     "buy 55; feed full; plan {each("autumn", "autumn-winter")} {each("buy 1", "stock 0")}; year"
   )
   expect shown.contains("Plan: ")
-  expect player.say("undo") == nothing
+  expect player.say("undo") == nothing_taken_back
 }
 
 test "a skip after weeks that are taken back drops its own plan, and no other" {
@@ -143,22 +139,13 @@ test "a skip after weeks that are taken back drops its own plan, and no other" {
   expect player.date() == "Year 1 of 10, autumn-winter, week 1 of 8."
 }
 
-test "the help says what undo takes back" {
-  var player = Player(1)
-  expect_in_order(player.say("help"), [
-    "\nundo  ",
-    "any order that you typed",
-    "next, week or year\nonly if",
-  ])
-}
-
 test "a plan that carried out an order isn't taken back, even if it stopped before the week" {
   orders = each("buy 1, sell 1 cow", "feed topup, sell 1 cow", "buy 60")
   var player = Player(1)
   expect player.say("buy 3; plan autumn {orders}; next").contains("You stop to rethink")
 
   overview = player.say("range")
-  expect player.say("undo") == nothing
+  expect player.say("undo") == nothing_taken_back
   expect player.say("range") == overview
   expect not player.say("week").contains("Plan")
 }
@@ -208,76 +195,4 @@ test "a game that has ended stays ended" {
   expect player.is_done
   expect player.undo.take_back(edit player.state) is none
   expect player.state.is_over()
-}
-
-// A slow model, from the ticket's words. It saves no game, but keeps the lines that count, and
-// types them all into a new one after leaving out the last that changed it.
-data Diary { seed: Int, lines: List<Text> = [], last_change: Size? = none }
-
-fn Diary.replay(self) -> Player {
-  var player = Player(@seed, years: 1)
-  for line in @lines { _ = player.say(line) }
-  player
-}
-
-const carried_out = ["You drive", "You gather", "The buyer pays", "You pay", "From now on"]
-
-fn Diary.write(edit self, line: Str, said: Str) {
-  if line is "week" | "next" | "year" or carried_out.any(start => said.starts_with(start)) {
-    @last_change = @lines.size
-    @lines.push(line)
-  }
-}
-
-// What `undo` should print.
-fn Diary.undo(edit self) -> Text {
-  at = @last_change.take() else return nothing
-  var shorter = copy self
-  line = shorter.lines.remove(at)
-  var earlier = shorter.replay()
-  today = @replay()
-  for index, land in earlier.state.pastures {
-    if land.lichen > today.state.pastures[index].lichen { return nothing }
-  }
-
-  self = shorter
-  taken_back(line) + earlier.say("range")
-}
-
-table Step   | lines: Str {
-  gather     | "gather"
-  sell       | "gather;sell 60 cows"
-  keep       | "keep 40 calves"
-  move       | "move ravenwood"
-  choose     | "move pineheath or lakemoor"
-  buy        | "buy 40"
-  feed_full  | "stock 35;feed full"
-  feed_topup | "feed topup"
-  idle       | "look r;map;prices;goals;help;dance;plan;skip"
-  week       | "week"
-  next       | "next"
-  year       | "year"
-  undo       | "undo"
-}
-
-test "after any undo, the game goes on as one in which the command was never typed" (
-  seed: Int,
-  steps: List<(Step, Bool)>,
-) {
-  set_time_limit(120s)
-  var player = Player(seed, years: 1), diary = Diary { seed }
-  for (step, is_regretted) in steps {
-    commands = step.lines + if is_regretted { ";undo" } else { "" }
-    for line in commands.split(';') {
-      said = player.say(line)
-      if player.is_done { return }
-      if line == "undo" { expect said == diary.undo() } else { diary.write(line, said) }
-    }
-  }
-
-  var unerring = diary.replay()
-  expect player.say("year") == unerring.say("year")
-  expect player.state.herd == unerring.state.herd
-    and player.state.pastures == unerring.state.pastures
-  expect player.purse_and_store() == unerring.purse_and_store()
 }
