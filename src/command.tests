@@ -1,3 +1,5 @@
+import ./playing { Player }
+
 expect parse("  NEXT ") == :next
 expect parse("look Raven") == :look(:ravenwood)
 expect parse("look ravenwoods") fails Unclear { .. }
@@ -82,4 +84,19 @@ test "orders read back as they're spelled, alone or in a plan" (
   orders = [first] + more
   expect parse(spell(first)) == :order(first)
   expect parse("plan {season.title} {orders.map(spell).join(", ")}") == :plan(season, orders)
+}
+
+test "a command that isn't understood is answered with just what to type" {
+  (line, advice) = each(
+    ("move", `Say where, as in "move pineheath" or "move pineheath or lakemoor".`),
+    ("look", `Name one pasture, as in "look ravenwood".`),
+    ("move x", `There's no such pasture. Type "range" for their names.`),
+    ("look x", `There's no such pasture. Type "range" for their names.`),
+    ("sell 3 dogs", "You can sell cows, bulls or calves."),
+    ("buy", `Say how many tonnes of feed, as in "buy 10".`),
+    ("stock", `Say how many tonnes to have in store, as in "stock 10".`),
+    ("feed", `Say "feed off", "feed topup" or "feed full".`),
+  )
+  var player = Player(1)
+  expect player.say(line) == advice
 }

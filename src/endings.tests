@@ -1,6 +1,7 @@
 // The three ways that a game ends. What ruined pastures do to them is in ruin.tests.
 import ./game
 import ./playing { Player }
+import ./printed { short_rows }
 
 test "selling the last animal ends the game" {
   var player = Player(1)
@@ -49,4 +50,17 @@ test "the handover names each goal that was missed" {
   expect shown.contains(
     "your daughter takes over the herd.\nThere are too few cows to keep a family.\nYou lose."
   )
+}
+
+test "the handover speaks of worn winter pastures, and then of debts" {
+  var player = Player(1, years: 1)
+  shown = player.say("g; keep 100 calves; m p; y")
+  expect short_rows(shown)
+    == ["Lichen on Pineheath and Lakemoor 55% 53% SHORT", "Purse 0 kr -4,733 kr SHORT"]
+  expect shown.lines().last_items(4) == [
+    "After 1 year, your daughter takes over the herd.",
+    "The winter pastures are worn, and she'll spend her youth waiting for them.",
+    "Her first calves will go to pay your debts.",
+    "You lose.",
+  ]
 }

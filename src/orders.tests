@@ -3,6 +3,12 @@ import ./playing { Player, iced_in, usual_start }
 import ./printed { camp_row, expect_in_order, hard_warning, no_feed }
 import ./views
 
+test "a move says how many animals it leaves behind" {
+  var player = Player(2)
+  expect player.say(usual_start)
+    == "You drive 235 reindeer 1 leg to Pineheath. That leaves 15 on other pastures."
+}
+
 test "keep, stock and a choice of pastures can be typed by hand" {
   var player = Player(1)
   expect player.say("keep 200 cows") == "There's nothing to sell."

@@ -1,4 +1,5 @@
 import ./places { Place }
+import ./playing { Player, usual_start }
 import ./printed
 
 fn next_report(edit state: Game) -> Text {
@@ -122,3 +123,22 @@ test "each figure of the head count is printed under its own name" {
 }
 
 expect deaths(Book { opening: 9, starved: 3, died_old: 1 }) == "3 starved, 1 of old age"
+
+test "the report of an icy winter, and the next season's advice" {
+  var player = Player(2)
+  shown = player.say("{usual_start}; n; n; n")
+  expect shown.cut_text("\n\n  Pasture").0.lines() == [
+    "=== Report for the winter of year 1 ===",
+    "Head count  256 + 0 born - 0 sold - 2 died - 0 strayed + 0 found = 254",
+    "Deaths      2 to predators",
+    "Calves      none born, 40 in the herd, 172 cows in calf",
+    "Condition   thin (41), down 45, with 4 starving",
+    "Eaten       15 t of lichen, 0 t of feed",
+    "Living      1,500 kr spent",
+    "Weather     a warm storm brought rain in week 4",
+    "Needs rest  no pasture",
+  ]
+  expect shown.ends_with(
+    "\nAdvice: The snow is at its deepest. Cows that grow thin now will lose their calves."
+  )
+}

@@ -31,6 +31,21 @@ test "year stops in the week that ice locks the camp" {
   expect player.date() == "Year 2 of 10, winter, week 5 of 10." and player.state.crowns == 14_257
 }
 
+test "next stops for thin lichen, and a look says how thin it is" {
+  var player = Player(1)
+  shown = player.say("m g; n; n")
+  expect player.date() == "Year 1 of 10, autumn-winter, week 6 of 8."
+  expect shown.starts_with(stop_line("season"))
+  expect shown.lines().filter(line => line.starts_with("!"))
+    == ["! The lichen at the camp is too thin to fill the animals."]
+
+  look = player.say("look g")
+  expect look.contains("\nLichen: 13 t, 34% of a full mat. It needs 6 years of rest.\n")
+  expect look.ends_with(
+    "\nDigging: easy (101). An animal can dig up 85% of the lichen that it needs."
+  )
+}
+
 test "next stops while there's still time to buy more feed" {
   var player = iced_in(2)
   shown = player.say("buy 5; next")
@@ -87,6 +102,23 @@ test "severe snow that eases to hard doesn't stop play" {
   var walker = copy player
   expect walker.say("w; w").contains(hard_warning)
   expect player.say("n").starts_with("=== Report for the spring of")
+}
+
+test "snow that goes from severe to hard and back within one next doesn't stop it" {
+  var player = Player(11)
+  spring = player.say("g; sell 90 calves; m p; n; n; n; n; m w; stock 30; f full; range")
+  expect player.date() == "Year 1 of 10, spring, week 1 of 5."
+  expect camp_row(spring).title == "Whitefell" and camp_row(spring).digging == "severe (761)"
+
+  var walker = copy player
+  for digging in ["hard (694)", "hard (659)", "severe (763)"] {
+    expect camp_row(walker.say("w")).digging == digging
+  }
+
+  shown = player.say("n")
+  expect shown.starts_with("=== Report for the spring of") and not shown.contains("trouble")
+  expect player.date() == "Year 1 of 10, spring-summer, week 1 of 4."
+  expect player.state.crowns == -2756
 }
 
 // The share of their food that the snow lets the animals at the camp dig up.

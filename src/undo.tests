@@ -1,6 +1,6 @@
 // Games in which the player takes commands back.
 import ./playing { Player }
-import ./printed { expect_in_order, nothing_taken_back, taken_back }
+import ./printed { expect_in_order, nothing_taken_back, rethink, taken_back }
 
 fn sell_calves_after_a_slip(edit player: Player) {
   expect player.say("undo") == nothing_taken_back
@@ -156,6 +156,20 @@ test "a plan that stopped with nothing carried out is passed over, and isn't tri
   expect player.say("undo").starts_with(taken_back("buy 50"))
   expect not player.say("week").contains("Plan")
   expect player.purse_and_store() == (5000, 0)
+}
+
+test "a year that reached a plan stands though nothing was carried out, but next before it doesn't" {
+  var by_year = Player(1)
+  _ = by_year.say("buy 55; feed full; plan autumn-winter sell 90 calves")
+  var by_next = copy by_year
+  expect by_year.say("year").contains(rethink)
+  expect by_year.say("undo") == nothing_taken_back
+  expect by_year.date() == "Year 1 of 10, autumn-winter, week 1 of 8."
+  expect by_year.state.crowns == -5850
+
+  expect by_next.say("next; next; undo").starts_with(taken_back("next"))
+  expect by_next.date() == "Year 1 of 10, autumn, week 1 of 7."
+  expect by_next.state.crowns == -4350
 }
 
 // This plan forgets to gather, so it will stop with nothing carried out.

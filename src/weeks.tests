@@ -44,3 +44,10 @@ test "year ends with the game, when the trader takes the herd" {
   expect player.is_done and shown.contains("The trader takes the herd.")
   expect reports_and_overviews(shown) == (1, 0) and not shown.contains("trouble")
 }
+
+test "the overview that follows the first year has no advice" {
+  var player = Player(1)
+  shown = player.say("g; keep 100 calves; m p; y")
+  expect player.date() == "Year 2 of 10, autumn, week 1 of 7."
+  expect reports_and_overviews(shown) == (8, 1) and not shown.contains("Advice:")
+}
