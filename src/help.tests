@@ -4,11 +4,11 @@ import ./printed { expect_in_order }
 
 test "the help lists the commands for planning, and its sample plan is understood" {
   var player = Player(1)
-  help = player.say("help")
-  expect_in_order(help, [
+  shown = player.say("help")
+  expect_in_order(shown, [
     "A or B", "keep N KIND", "stock N", "plan SEASON none", "skip", "year (y)",
   ])
-  sample = help.lines().first_where(line => line.contains("plan autumn")) else panic("a sample")
+  sample = shown.lines().first_where(line => line.contains("plan autumn")) else panic("a sample")
   expect player.say(sample).starts_with("autumn-winter: gather, keep")
 }
 

@@ -6,6 +6,7 @@ must only panic explicitly
 import cli
 import io
 import ./game { Game }
+import ./help
 import ./plan { Plans }
 import ./session
 import ./undo { Undo }
@@ -22,7 +23,7 @@ Options is cli.Cli { seed as "--seed N", years as "--years N" }
 const picked_seeds = 1_000_000
 
 fn play(edit state: Game) {
-  Console.print("{session.welcome(state)}\n")
+  Console.print("{help.welcome(state)}\n")
   var input = io.stdin(), plans = Plans(), undo = Undo()
   while input.read_line() is some(bytes) {
     line = bytes.utf8_lossy()

@@ -1,6 +1,6 @@
 // The report at the end of each season.
 import unicode
-import ./calendar { Season, Week }
+import ./calendar { Week }
 import ./game { Game, Review }
 import ./herd { Book }
 import ./pasture { Pasture }
@@ -86,16 +86,4 @@ fn rest_needs(state: Game) -> List<Text> {
 fn rest_need(land: Pasture) -> Text {
   mark = if land.is_ruined() { " (ruined)" } else { "" }
   "{land.place.title} {views.years(land.years_of_rest())}{mark}"
-}
-
-// What a herder's season is for.
-pub table advice(season: Season) -> Str {
-  :autumn        => "The herd is at its fattest, and feed is cheap. Gather, and sell what the lichen can't carry."
-  :autumn_winter => "Snow is coming. Move to Pineheath or Lakemoor, whichever has rested longer."
-  :winter        => "If rain ices the usual pastures, fall back on Ravenwood, Highridge or feed."
-  :spring_winter => "The snow is at its deepest. Cows that grow thin now will lose their calves."
-  :spring        => "Calves come in week 3, and a journey is hard on them. Sunslope is the safest place."
-  :spring_summer => "Grass is up. Keep the herd off the bare lichen, which its hooves would crush."
-  :summer        => "The insects are at their worst. Whitefell and Gullcape give some relief."
-  :autumn_summer => "The insects are fading. Fatten the cows for the rut, as on Cloudmire."
 }

@@ -1,10 +1,10 @@
 // Ruined pastures, as the goals, the reports and the ending show them.
 import ./animal
 import ./game
+import ./help { welcome }
 import ./places { Place }
 import ./playing { Player }
 import ./printed { goal_rows, short_rows }
-import ./session { welcome }
 import ./views
 
 // Sells 90 calves, types these commands and plays out the first year. Returns the last answer.

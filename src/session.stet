@@ -1,103 +1,23 @@
 // Answers each line that the player types.
-import ./calendar { Season, Week }
+import ./calendar { Week }
 import ./command { Command }
-import ./game { Game, Order, Outcome, Refusal }
+import ./game { Game, Order, Refusal }
+import ./help
 import ./legacy
+import ./overview
 import ./places { Place }
 import ./plan { Plans }
 import ./report
 import ./trouble
 import ./undo { Undo }
 import ./views
+import ./wording
 
 pub data Reply { text: Text, is_last: Bool = false }
-
-const help = """
-  move (m) PASTURE    migrate with the animals at the camp. Each leg costs condition
-  move (m) A or B     move to the better digging: bare, easy or hard alike, then severe, then LOCKED.
-                      Between equals, the higher mat wins, and then A
-  gather (g)          bring all the animals to the camp, and ask after strays
-  sell (s) N KIND     sell cows, bulls or calves, in the week of a gathering
-  keep N KIND         sell those over N, which may be 0
-  buy (b) N           buy N tonnes of feed
-  stock N             buy the fewest whole tonnes that bring the store to N or more
-  feed (f) RATION     off, topup (what the camp's animals can't graze) or full
-  plan SEASON ORDERS  replace a season's plan, or remove it with "plan SEASON none"
-  plan                list your plans
-  skip                drop the plan that's due, for this year
-  next (n)            play to the end of the season, or until there's new trouble
-  week (w)            play one week
-  year (y)            play to the end of autumn-summer, with every report, or until there's new trouble
-  undo                take back your last command that changed the game, within the limits below
-  range (r)           every pasture's reindeer, food and snow
-  look (l) PASTURE    one pasture, and the layers of its snow
-  map                 how the pastures lie
-  prices              what things cost and fetch
-  goals               what you have to hand over, and how you stand
-  help (?), quit
-  A pasture's first letter is enough to name it.
-
-  Digging of 520 or more at the camp is a trouble, whatever the feed. It's a new one if it turns severe.
-  After a move, any warning about the new camp's digging or lichen is new, whatever the old camp had.
-  If the debt warning is up, however old it is, next and year stop before the last week of autumn-winter.
-  That's your last chance to sell. Typed in that week, they play it.
-
-  A plan names its season in full, and has any orders from move to feed, with commas between them:
-    plan autumn-winter gather, keep 200 cows, move pineheath or lakemoor
-  It's due in that season's first week, and is given when next, week or year is about to play that week.
-  Being already there, already gathered, or having nothing to sell or buy doesn't interrupt it. Any other
-  refusal drops the rest, and stops you before the week. So does a new trouble that the plan leaves.
-  Once given, cut short or skipped, it isn't due until next year, even if you replace it (but see undo).
-  If a season's last week brings new trouble, year stops after the report, before the new season's plan.
-
-  undo is free, and puts things as they were, luck included. It goes back one step, and can't be undone.
-  It takes back any order that you typed, unless that ended the game. It takes back a next, week or year
-  only if that gave no plan and left no mat any thinner. Most weeks of grazing do thin one, so they stand.
-  It passes over lines that changed nothing, and over plan and skip, whose work stands.
-  If it returns to an earlier week, a later plan that stopped with no order carried out comes due again.
-  """
-
-pub fn welcome(state: Game) -> Text {
-  """
-    EIGHT SEASONS OF REINDEER (seed {state.seed})
-
-    In {views.years(state.years)} your daughter will take over the herd, and the range has to last for her.
-    Your reindeer dig for lichen all winter, and it takes years to grow back. About one winter in
-    three, rain on the snow locks the usual pastures under ice. Keep something back for those.
-
-    {views.map(state)}
-
-    {legacy.standing(state)}
-
-    {help}
-
-    {overview(state, Plans())}
-    """
-}
-
-fn overview(state: Game, plans: Plans) -> Text {
-  var lines: List<Text> = [views.range(state), "", views.status(state)]
-  lines.append(warnings(trouble.of(state)))
-  if state.week.year() == 1 { lines.push("Advice: {report.advice(state.week.season())}") }
-
-  due = plans.due(state.week)
-  if not due.is_empty() { lines.push("Plan due: {list_orders(due)}") }
-  lines.join("\n")
-}
-
-fn warnings(troubles: [trouble.Trouble]) -> List<Text> { troubles.map(each => "! {each.warning}") }
 
 fn has_new_trouble(state: Game, known: trouble.Known) -> Bool {
   not trouble.since(known, state).is_empty()
 }
-
-fn list_plans(plans: Plans) -> Text {
-  planned = Season.all.filter(season => not plans.orders(season).is_empty())
-  if planned.is_empty() { return "You have no plans." }
-  planned.map(season => "{season.title}: {list_orders(plans.orders(season))}").join("\n")
-}
-
-fn list_orders(orders: [Order]) -> Text { orders.map(command.spell).join(", ") }
 
 spec fn passes_time(wish: Command) -> Bool { wish is :next | :week | :year }
 
@@ -216,9 +136,9 @@ pub fn answer(edit state: Game, edit plans: Plans, edit undo: Undo, line: Str) -
     :order(order) => give(edit state, edit undo, order)
     :plan(season, orders) => {
       plans.set(season, orders)
-      list_plans(plans)
+      wording.list_plans(plans)
     }
-    :plans => list_plans(plans)
+    :plans => wording.list_plans(plans)
     :skip => if plans.skip(state.week) {
       "You skip the plan this year."
     } else {
@@ -227,19 +147,19 @@ pub fn answer(edit state: Game, edit plans: Plans, edit undo: Undo, line: Str) -
     :undo => match undo.take_back(edit state) {
       some(spelled) => {
         plans.go_back_to(state.week)
-        "You take back: {spelled}\n\n{overview(state, plans)}"
+        "You take back: {spelled}\n\n{overview.of(state, plans)}"
       }
       none => "There's nothing that you can take back."
     }
     :next => play(edit state, edit plans, edit undo, :season)
     :week => play(edit state, edit plans, edit undo, :week)
     :year => play(edit state, edit plans, edit undo, :year)
-    :range => overview(state, plans)
+    :range => overview.of(state, plans)
     :look(place) => views.look(state, place)
     :map => views.map(state)
     :prices => views.prices()
     :goals => legacy.standing(state)
-    :help => help
+    :help => help.text
     :quit => return Reply { text: "You leave the herd to the wind. Farewell.", is_last: true }
   }
 
@@ -333,7 +253,7 @@ fn play(edit state: Game, edit plans: Plans, edit undo: Undo, span: Span) -> Tex
   // Going back to before a plan would make it due for a second time.
   if not has_given_plan { undo.remember(span.command, before) }
 
-  if not state.is_over() { shown.push(overview(state, plans)) }
+  if not state.is_over() { shown.push(overview.of(state, plans)) }
   shown.join("\n\n")
 }
 
@@ -363,7 +283,7 @@ fn follow_plan(edit state: Game, edit undo: Undo, orders: [Order], edit shown: L
     lines.push("Plan: {command.spell(order)}")
     said = carry_out(edit state, edit undo, order) catch refusal {
       is_cut_short = interrupts_plan(refusal)
-      explain(refusal, state)
+      wording.explain(refusal, state)
     }
 
     lines.push(said)
@@ -412,7 +332,10 @@ fn pass_weeks(edit state: Game, span: Span, edit shown: List<Text>) -> Bool {
 // Gives an order that was typed by hand, which can then be taken back.
 fn give(edit state: Game, edit undo: Undo, order: Order) -> Text {
   before = copy state
-  said = carry_out(edit state, edit undo, order) catch refusal { return explain(refusal, state) }
+  said = carry_out(edit state, edit undo, order) catch refusal {
+    return wording.explain(refusal, state)
+  }
+
   undo.remember(command.spell(order), before)
   said
 }
@@ -422,45 +345,7 @@ fn carry_out(edit state: Game, edit undo: Undo, order: Order) -> Text {
   known = trouble.Known(state)
   outcome = state.obey(order)
   undo.forget()
-  var lines: List<Text> = [confirm(outcome, state)]
-  if not state.is_over() { lines.append(warnings(trouble.since(known, state))) }
+  var lines: List<Text> = [wording.confirm(outcome, state)]
+  if not state.is_over() { lines.append(wording.warnings(trouble.since(known, state))) }
   lines.join("\n")
-}
-
-fn confirm(outcome: Outcome, state: Game) -> Text {
-  match outcome {
-    :moved(animals, legs) => {
-      behind = state.herd.size() - state.herd.count_at(state.camp)
-      "You drive {animals} reindeer {legs.with_noun("leg", "legs")} to {state.camp.title}."
-        + if behind > 0 { " That leaves {behind} on other pastures." } else { "" }
-    }
-    :gathered(strays) => {
-      found = strays.with_noun("stray", "strays")
-      "You gather {views.head_count(state)} for {views.crowns(game.gathering_cost)}."
-        + if strays > 0 { " The neighbors brought back {found}." } else { "" }
-    }
-    :sold(takings) => {
-      "The buyer pays {views.crowns(takings)}, so your purse is at {views.crowns(state.crowns)}. "
-        + "You keep {views.head_count(state)}."
-    }
-    :bought(cost) => "You pay {views.crowns(cost)}.\n{views.supplies(state)}"
-    :rationed => {
-      lacks_feed = state.store.ration != :off and state.store.kilograms == 0
-      "From now on, {state.store.ration.meaning}.\n{views.supplies(state)}"
-        + if lacks_feed { "\nThere's no feed in the store." } else { "" }
-    }
-  }
-}
-
-fn explain(refusal: Refusal, state: Game) -> Text {
-  match refusal {
-    :already_there => "The camp is already there."
-    :already_gathered => "You've already gathered the herd this week."
-    :nothing_to_sell => "There's nothing to sell."
-    :nothing_to_buy => "There's nothing to buy."
-    :no_buyer => "No buyer comes until autumn."
-    :not_gathered => "You have to gather the herd before you can sell."
-    :too_few(kind) => "You have only {state.herd.count(kind).with_noun(kind.one, kind.many)}."
-    :too_dear(affordable) => "Your purse and your credit will only stretch to {affordable} t."
-  }
 }
