@@ -9,7 +9,7 @@ import ./places { Place }
 import ./plan { Plans }
 import ./report
 import ./trouble
-import ./undo { Undo }
+import ./undo { Change, Undo }
 import ./views
 import ./wording
 
@@ -62,7 +62,7 @@ pub fn answer(edit state: Game, edit plans: Plans, edit undo: Undo, line: Str) -
   claim plans.skipped.has_all(old plans.skipped)
   claim every number in old plans.given { plans.given.has(number) or number > state.week.number }
   claim if command.parse(line) returns wish and wish == :skip { plans.due(state.week).is_empty() }
-  claim every follow_plan(then, _, orders, _) returned _ {
+  claim every follow_plan(then, orders, _) returned _ {
     orders.is_empty() or plans.given.has(then.week.number)
   }
 
@@ -111,8 +111,8 @@ pub fn answer(edit state: Game, edit plans: Plans, edit undo: Undo, line: Str) -
         }
       :order(_) if is_obeyed(wish, old state) =>
         undo.leads_to(old state) and (undo.is_possible(state) or state.is_over())
-      :next | :week | :year => undo.last is none
-        or (undo.leads_to(old state) and identical(plans, old plans))
+      :next | :week | :year => (undo.leads_to(old state)
+          and (undo.is_barred_by_plan() or identical(plans, old plans)))
         or (identical(undo, old undo) and identical(state, old state))
       else => identical(undo, old undo)
     }
@@ -144,16 +144,13 @@ pub fn answer(edit state: Game, edit plans: Plans, edit undo: Undo, line: Str) -
     } else {
       "No orders are due."
     }
-    :undo => match undo.take_back(edit state) {
-      some(spelled) => {
-        plans.go_back_to(state.week)
-        "You take back: {spelled}\n\n{overview.of(state, plans)}"
-      }
+    :undo => match undo.take_back(edit state, edit plans) {
+      some(spelled) => "You take back: {spelled}\n\n{overview.of(state, plans)}"
       none => "There's nothing that you can take back."
     }
-    :next => play(edit state, edit plans, edit undo, :season)
-    :week => play(edit state, edit plans, edit undo, :week)
-    :year => play(edit state, edit plans, edit undo, :year)
+    :next => play_on(edit state, edit plans, edit undo, :season)
+    :week => play_on(edit state, edit plans, edit undo, :week)
+    :year => play_on(edit state, edit plans, edit undo, :year)
     :range => overview.of(state, plans)
     :look(place) => views.look(state, place)
     :map => views.map(state)
@@ -190,39 +187,43 @@ fn Span.ends_with(self, week: Week) -> Bool {
   }
 }
 
-// Returns what happened, and then the overview, unless the game is over.
-fn play(edit state: Game, edit plans: Plans, edit undo: Undo, span: Span) -> Text {
+// What a command that plays weeks did. It changes nothing in the game if it stops at once, at a
+// plan with no order carried out.
+data Played { text: Text, has_changed_game: Bool, has_given_plan: Bool }
+
+// The text is what happened, and then the overview, unless the game is over.
+fn play(edit state: Game, edit plans: Plans, span: Span) -> Played {
   claim regrew_slowly(old state, state)
   claim never uses Game.obey except [follow_plan]
   claim if goes_bankrupt(old state, state) { is_warned_in_last_week(old state) }
 
-  // Only weeks that gave no plan are remembered, and any other change leaves nothing to take back.
-  claim undo.last is none
-    or (undo.leads_to(old state) and identical(plans, old plans))
-    or (identical(undo, old undo) and identical(state, old state))
+  // The result owns up to every change, since undo goes by it.
+  claim result.has_changed_game or identical(state, old state)
+  claim result.has_given_plan or identical(plans, old plans)
 
-  // A plan that's followed counts as given, and for good if any of its orders was carried out.
-  claim every follow_plan(then, _, orders, _) returned _ {
+  // A plan that's followed counts as given, and any order of it that's carried out is a change.
+  claim every follow_plan(then, orders, _) returned _ {
     orders.is_empty() or plans.given.has(then.week.number)
   }
 
   claim every Game.obey(then, _) returned _ {
-    is_given_for_good(then.week.number, state, plans, undo)
+    result.has_changed_game
+      and result.has_given_plan
+      and plans.given.has(then.week.number)
+      and then.week.number <= state.week.number
   }
 
   // What's followed is the whole plan that's due, and no week's is followed twice.
-  claim before follow_plan(now, _, orders, _) {
+  claim before follow_plan(now, orders, _) {
     orders == (old plans).due(now.week)
-      and every follow_plan(earlier, _, _, _) returned _ { earlier.week.number < now.week.number }
+      and every follow_plan(earlier, _, _) returned _ { earlier.week.number < now.week.number }
   }
 
-  before = copy state
-  var shown = List<Text>(), has_given_plan = false
+  var shown = List<Text>(), has_changed_game = false, has_given_plan = false
   loop {
     invariant regrew_slowly(old state, state)
+    invariant has_changed_game or identical(state, old state)
     invariant has_given_plan or identical(plans, old plans)
-    invariant undo.last is none or (identical(undo, old undo) and identical(state, old state))
-
     invariant identical(state, old state) or (state.week.of_season() == 1 and not state.is_over())
 
     // Only the plans of weeks that have passed were taken.
@@ -233,69 +234,78 @@ fn play(edit state: Game, edit plans: Plans, edit undo: Undo, span: Span) -> Tex
       (old plans.given).has(number) or number < state.week.number
     }
 
-    invariant every follow_plan(then, _, orders, _) returned _ {
+    invariant every follow_plan(then, orders, _) returned _ {
       then.week.number < state.week.number
         and (orders.is_empty() or plans.given.has(then.week.number))
     }
 
     invariant every Game.obey(then, _) returned _ {
-      has_given_plan and is_given_for_good(then.week.number, state, plans, undo)
+      has_changed_game
+        and has_given_plan
+        and plans.given.has(then.week.number)
+        and then.week.number <= state.week.number
     }
 
     due = plans.take_due(state.week)
     if not due.is_empty() { has_given_plan = true }
-    if not follow_plan(edit state, edit undo, due, edit shown) { break }
 
-    undo.forget()
+    followed = follow_plan(edit state, due, edit shown)
+    if followed.has_changed_game { has_changed_game = true }
+    if not followed.can_play_on { break }
+
+    has_changed_game = true
     if not pass_weeks(edit state, span, edit shown) { break }
   }
 
-  // Going back to before a plan would make it due for a second time.
-  if not has_given_plan { undo.remember(span.command, before) }
-
   if not state.is_over() { shown.push(overview.of(state, plans)) }
-  shown.join("\n\n")
+  Played { text: shown.join("\n\n"), has_changed_game, has_given_plan }
 }
 
-// Gives the orders in turn, and returns whether play can go on.
-fn follow_plan(edit state: Game, edit undo: Undo, orders: [Order], edit shown: List<Text>) -> Bool {
+data Followed { has_changed_game: Bool, can_play_on: Bool }
+
+// Gives the orders in turn, and adds their answers to `shown`.
+fn follow_plan(edit state: Game, orders: [Order], edit shown: List<Text>) -> Followed {
   claim state.week == old state.week
   claim if orders.is_empty() { identical(state, old state) }
   claim not goes_bankrupt(old state, state)
-  claim if result { not state.is_over() or (old state).is_over() }
+  claim if result.can_play_on { not state.is_over() or (old state).is_over() }
   claim before Game.obey(_, order) { orders.get(Game.obey.calls.size) == order }
-  claim if result { Game.obey.calls.size == orders.size }
-  claim undo.last is none or (identical(undo, old undo) and identical(state, old state))
+  claim if result.can_play_on { Game.obey.calls.size == orders.size }
+  claim result.has_changed_game or identical(state, old state)
 
-  // Once an order is carried out, there's nothing to take back.
+  // Any order that's carried out counts as a change.
   claim every Game.obey(then, _) returned _ {
-    then.week == state.week and undo.last is none and not orders.is_empty()
+    then.week == state.week and result.has_changed_game and not orders.is_empty()
   }
 
   // No order follows the end of the game.
   claim before Game.obey(now, _) { not now.is_over() or (old state).is_over() }
 
-  if orders.is_empty() { return true }
+  if orders.is_empty() {
+    return Followed { has_changed_game: false, can_play_on: true }
+  }
 
   known = trouble.Known(state)
-  var lines = List<Text>(), is_cut_short = false
+  var lines = List<Text>(), has_changed_game = false, is_cut_short = false
   for order in orders {
     lines.push("Plan: {command.spell(order)}")
-    said = carry_out(edit state, edit undo, order) catch refusal {
+    {
+      lines.push(carry_out(edit state, order))
+      has_changed_game = true
+    } catch refusal {
+      lines.push(wording.explain(refusal, state))
       is_cut_short = interrupts_plan(refusal)
-      wording.explain(refusal, state)
     }
 
-    lines.push(said)
     if is_cut_short or state.is_over() { break }
   }
 
   shown.push(lines.join("\n"))
-  if state.is_over() { return false }
+  if state.is_over() { return Followed { has_changed_game, can_play_on: false } }
 
   must_rethink = is_cut_short or has_new_trouble(state, known)
   if must_rethink { shown.push("You stop to rethink the plan.") }
-  not must_rethink
+  Followed { has_changed_game, can_play_on: not must_rethink }
 }
 
 // A plan goes on past an order that wasn't needed.
@@ -329,22 +339,28 @@ fn pass_weeks(edit state: Game, span: Span, edit shown: List<Text>) -> Bool {
   }
 }
 
-// Gives an order that was typed by hand, which can then be taken back.
+// Gives an order that was typed by hand.
 fn give(edit state: Game, edit undo: Undo, order: Order) -> Text {
   before = copy state
-  said = carry_out(edit state, edit undo, order) catch refusal {
-    return wording.explain(refusal, state)
-  }
-
-  undo.remember(command.spell(order), before)
+  said = carry_out(edit state, order) catch refusal { return wording.explain(refusal, state) }
+  undo.remember(Change { command: command.spell(order), before, gave_plan: false })
   said
 }
 
+fn play_on(edit state: Game, edit plans: Plans, edit undo: Undo, span: Span) -> Text {
+  before = copy state
+  played = play(edit state, edit plans, span)
+  if played.has_changed_game {
+    undo.remember(Change { command: span.command, before, gave_plan: played.has_given_plan })
+  }
+
+  played.text
+}
+
 // Fails with the refusal, if the order is refused.
-fn carry_out(edit state: Game, edit undo: Undo, order: Order) -> Text {
+fn carry_out(edit state: Game, order: Order) -> Text {
   known = trouble.Known(state)
   outcome = state.obey(order)
-  undo.forget()
   var lines: List<Text> = [wording.confirm(outcome, state)]
   if not state.is_over() { lines.append(wording.warnings(trouble.since(known, state))) }
   lines.join("\n")

@@ -207,6 +207,6 @@ test "a game that has ended stays ended" {
   var player = Player(1)
   _ = player.say("gather; keep 0 cows; keep 0 bulls; keep 0 calves")
   expect player.is_done
-  expect player.undo.take_back(edit player.state) is none
+  expect player.undo.take_back(edit player.state, edit player.plans) is none
   expect player.state.is_over()
 }
