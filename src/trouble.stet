@@ -36,6 +36,8 @@ pub fn since(known: Known, state: Game) -> List<Trouble> {
   of(state).filter(trouble => not known.covers(trouble, state.camp))
 }
 
+pub fn has_new(known: Known, state: Game) -> Bool { not since(known, state).is_empty() }
+
 // A warning about one pasture says nothing of another, and severe snow that has eased is no news.
 fn Known.covers(self, trouble: Trouble, camp: Place) -> Bool {
   match trouble {

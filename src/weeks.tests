@@ -1,7 +1,6 @@
 // What next and year print when they play to their end. Where they stop early is in stops.tests.
 import ./playing { Player, round }
 import ./printed { expect_in_order, reports_and_overviews, stop_line }
-import ./trouble
 
 test "a quiet season runs to its report" {
   var player = Player(1)
