@@ -39,10 +39,10 @@ fn Action.lines(self) -> List<Text> {
 fn play_and_audit(seed: Int, actions: [Action]) {
   var player = Player(seed, years: 2), reported = 350, reported_by_week = Map<Int, Int>()
   for line in actions.flat_map(action => action.lines()) {
-    before = copy player.state
+    before = copy player.state()
     reported_by_week[before.week.number] = reported
     shown = player.enter(line)
-    state = player.state
+    state = player.state()
     expect not shown.is_empty() and not shown.ends_with("\n")
     if state.week == before.week { expect state.pastures == before.pastures }
 

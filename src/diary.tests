@@ -29,8 +29,8 @@ fn Diary.undo(edit self) -> Text {
   line = shorter.lines.remove(at)
   var earlier = shorter.replay()
   today = @replay()
-  for index, land in earlier.state.pastures {
-    if land.lichen > today.state.pastures[index].lichen { return nothing_taken_back }
+  for index, land in earlier.state().pastures {
+    if land.lichen > today.state().pastures[index].lichen { return nothing_taken_back }
   }
 
   self = shorter
@@ -70,7 +70,7 @@ test "after any undo, the game goes on as one in which the command was never typ
 
   var unerring = diary.replay()
   expect player.say("year") == unerring.say("year")
-  expect player.state.herd == unerring.state.herd
-    and player.state.pastures == unerring.state.pastures
+  expect player.state().herd == unerring.state().herd
+    and player.state().pastures == unerring.state().pastures
   expect player.purse_and_store() == unerring.purse_and_store()
 }

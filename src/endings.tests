@@ -27,26 +27,26 @@ test "a herd that dies out gets a last report, and ends the game" {
 test "a debt past the limit is only called in as winter begins" {
   var player = Player(1)
   _ = player.say("buy 76; feed off; next")
-  expect player.state.crowns < -game.credit_limit and not player.state.is_over()
+  expect player.state().crowns < -game.credit_limit and not player.state().is_over()
 
   var thrifty = copy player
   expect player.say("move pineheath; next; next").contains("The trader takes the herd.")
   _ = thrifty.say("gather; sell 100 calves; move pineheath; next")
-  expect thrifty.state.week.season() == :winter and not thrifty.state.is_over()
+  expect thrifty.state().week.season() == :winter and not thrifty.state().is_over()
 }
 
 test "a gathering on credit in winter's first week doesn't lose the herd" {
   var player = Player(1)
   _ = player.say("gather; sell 100 calves; move pineheath; next; next")
-  expect player.state.week.season() == :winter and player.state.week.of_season() == 1
-  _ = player.say("buy {(player.state.crowns + game.credit_limit) / 260}; gather")
-  expect player.state.crowns < -game.credit_limit and not player.state.is_over()
+  expect player.state().week.season() == :winter and player.state().week.of_season() == 1
+  _ = player.say("buy {(player.state().crowns + game.credit_limit) / 260}; gather")
+  expect player.state().crowns < -game.credit_limit and not player.state().is_over()
 }
 
 test "the handover names each goal that was missed" {
   var player = Player(1, years: 1)
   var shown = player.say("gather; sell 100 cows; move pineheath")
-  while not player.state.is_over() { shown = player.say("next") }
+  while not player.state().is_over() { shown = player.say("next") }
   expect shown.contains(
     "your daughter takes over the herd.\nThere are too few cows to keep a family.\nYou lose."
   )

@@ -7,9 +7,7 @@ import cli
 import io
 import ./game { Game }
 import ./help
-import ./plan { Plans }
-import ./session
-import ./undo { Undo }
+import ./session { Session }
 
 // Herd reindeer through eight seasons a year, and leave the range fit for the next generation.
 data Options {
@@ -22,14 +20,14 @@ Options is cli.Cli { seed as "--seed N", years as "--years N" }
 // A seed that's picked for the player is short enough to note down.
 const picked_seeds = 1_000_000
 
-fn play(edit state: Game) {
+fn play(take state: Game) {
   Console.print("{help.welcome(state)}\n")
-  var input = io.stdin(), plans = Plans(), undo = Undo()
+  var input = io.stdin(), session = Session(state)
   while input.read_line() is some(bytes) {
     line = bytes.utf8_lossy()
     if line.is_blank() { continue }
 
-    reply = session.answer(edit state, edit plans, edit undo, line)
+    reply = session.answer(line)
     Console.print("{reply.text}\n")
     if reply.is_last { return }
   }
@@ -37,7 +35,7 @@ fn play(edit state: Game) {
 
 fn main() -> u8 {
   options = cli.read<Options>("reindeer") catch e { return cli.report(e) }
-  var state = Game(options.seed else Random.below(picked_seeds), options.years)
-  play(edit state) catch e { return io.report(1, "reindeer: {e}") }
+  state = Game(options.seed else Random.below(picked_seeds), options.years)
+  play(state) catch e { return io.report(1, "reindeer: {e}") }
   0
 }

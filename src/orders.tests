@@ -14,10 +14,10 @@ test "keep, stock and a choice of pastures can be typed by hand" {
   expect player.say("keep 200 cows") == "There's nothing to sell."
   expect player.say("keep 40 calves") == "You have to gather the herd before you can sell."
   expect player.say("gather; keep 40 calves").starts_with("The buyer pays 7,788 kr")
-  expect player.state.herd.count(:calf) == 40
+  expect player.state().herd.count(:calf) == 40
   expect player.say("buy 2").starts_with("You pay 340 kr.")
   expect player.say("stock 5").starts_with("You pay 510 kr.")
-  expect player.state.store.kilograms == 5000
+  expect player.state().store.kilograms == 5000
   expect player.say("stock 5") == "There's nothing to buy."
   expect player.say("move lakemoor or pineheath") == "You drive 260 reindeer 2 legs to Lakemoor."
   expect player.say("move lakemoor or pineheath") == "The camp is already there."
@@ -26,7 +26,7 @@ test "keep, stock and a choice of pastures can be typed by hand" {
 test "with no buyer, keep is only refused if it has something to sell" {
   var player = Player(1)
   _ = player.say("move pineheath; " + "week; ".repeat(34) + "gather")
-  cows = player.state.herd.count(:cow)
+  cows = player.state().herd.count(:cow)
   expect player.say("keep {cows} cows") == "There's nothing to sell."
   expect player.say("keep {cows - 1} cows") == "No buyer comes until autumn."
 }
@@ -34,7 +34,7 @@ test "with no buyer, keep is only refused if it has something to sell" {
 test "stock rounds up to whole tonnes, and is refused like a purchase" {
   var player = iced_in(2)
   _ = player.say("buy 5; week")
-  expect 2000 < player.state.store.kilograms < 3000
+  expect 2000 < player.state().store.kilograms < 3000
   expect player.say("stock {each(0, 2)}") == "There's nothing to buy."
   expect player.say("stock 3").starts_with("You pay 260 kr.")
   expect player.say("stock {Int.max_value()}") == player.say("buy 999")
@@ -51,9 +51,9 @@ test "a ration says that there's no feed just when it promises some that isn't t
   _ = player.say("feed full; stock {each(0, 4, 5)};" + "week;".repeat(each(0..3)) + "feed off")
   ration = each(Ration.all)
   shown = player.say("feed {ration.name}")
-  expect player.state.store.ration == ration
+  expect player.state().store.ration == ration
   expect shown.contains("a week.{no_feed}")
-    == (ration != :off and player.state.store.kilograms == 0)
+    == (ration != :off and player.state().store.kilograms == 0)
 }
 
 test "a choice of pastures goes by the digging before the mat" {
@@ -80,7 +80,7 @@ fn in_mixed_snow() -> Player {
 test "a choice of pastures goes by the digging and the percents that range shows" {
   is_iced = each(true, false)
   player = if is_iced { iced_in(2) } else { in_mixed_snow() }
-  range = views.range(player.state)
+  range = views.range(player.state())
   rows = printed.range_rows(range)
   hardships = rows.map(row => row.hardship())
   if is_iced { expect range.count("LOCKED") >= 2 and hardships.has(0) }

@@ -94,7 +94,7 @@ test "a refusal drops the rest of a plan, which isn't due again that year" {
     "Plan: sell 10 calves\nYou have to gather the herd before you can sell.{rethink}"
   )
   expect player.date() == "Year 1 of 10, autumn, week 1 of 7."
-  expect player.state.camp == :birchvale and not shown.contains("Plan due")
+  expect player.state().camp == :birchvale and not shown.contains("Plan due")
 
   _ = player.say("plan autumn buy 2; week")
   expect player.date() == "Year 1 of 10, autumn, week 2 of 7."
@@ -110,7 +110,7 @@ test "too few animals, too little money or no buyer stops play too" {
   var player = Player(1)
   shown = player.say("plan {season} gather, {order}, feed off;" + "week;".repeat(weeks) + "week")
   expect shown.contains("Plan: {order}\n{refusal}{rethink}")
-  expect player.state.week.number == weeks and player.state.store.ration == :topup
+  expect player.state().week.number == weeks and player.state().store.ration == :topup
 }
 
 test "a plan that sells the last animal ends the game at once" {

@@ -1,21 +1,21 @@
 // Helpers for the tests that play through the lines that a player types.
 import ./game { Game }
-import ./plan { Plans }
-import ./session
+import ./session { Session }
 import ./snow
-import ./undo { Undo }
 import ./views
 
-pub data Player { state: Game, plans: Plans = Plans(), undo: Undo = Undo(), is_done: Bool = false }
+pub data Player { session: Session, is_done: Bool = false }
 
 pub fn Player.new(seed: Int, years: game.Years = 10) -> Player {
-  Player { state: Game(seed, years) }
+  Player { session: Session(Game(seed, years)) }
 }
+
+pub fn Player.state(self) -> read Game { @session.state }
 
 // Types one line, whatever is in it, and returns the answer.
 pub fn Player.enter(edit self, line: Str) -> Text {
   expect not @is_done
-  reply = session.answer(edit @state, edit @plans, edit @undo, line)
+  reply = @session.answer(line)
   @is_done = reply.is_last
   reply.text
 }
@@ -27,9 +27,9 @@ pub fn Player.say(edit self, commands: Str) -> Text {
   text
 }
 
-pub fn Player.date(self) -> Text { views.status(@state).cut('\n').0 }
+pub fn Player.date(self) -> Text { views.status(@state()).cut('\n').0 }
 
-pub fn Player.purse_and_store(self) -> (Int, Int) { (@state.crowns, @state.store.kilograms) }
+pub fn Player.purse_and_store(self) -> (Int, Int) { (@state().crowns, @state().store.kilograms) }
 
 // Plays the first autumn, and moves to Pineheath for the winter.
 pub const usual_start = "g; sell 90 calves; n; m p"
@@ -44,14 +44,14 @@ pub const round = "plan autumn move birchvale; {winter_plan}; plan spring gather
 pub fn iced_in(seed: Int) -> Player {
   var player = Player(seed)
   _ = player.say("gather; sell 120 calves; next; move pineheath")
-  while player.state.pasture(:pineheath).snow.effort() < snow.locked_effort {
-    before = player.state.week.number
+  while player.state().pasture(:pineheath).snow.effort() < snow.locked_effort {
+    before = player.state().week.number
     shown = player.say("gather; keep 200 cows; keep 20 bulls; keep 10 calves; next")
-    if player.state.pasture(:pineheath).snow.effort() >= snow.locked_effort {
+    if player.state().pasture(:pineheath).snow.effort() >= snow.locked_effort {
       expect shown.contains("! The animals at the camp can dig up less than half")
     }
 
-    expect player.state.week.number > before and not player.state.is_over()
+    expect player.state().week.number > before and not player.state().is_over()
   }
 
   player

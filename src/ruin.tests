@@ -10,7 +10,10 @@ import ./views
 // Sells 90 calves, types these commands and plays out the first year. Returns the last answer.
 fn first_year(edit player: Player, commands: Str = "") -> Text {
   var shown = player.say("gather; sell 90 calves; {commands}")
-  while player.state.week.year() == 1 and not player.state.is_over() { shown = player.say("next") }
+  while player.state().week.year() == 1 and not player.state().is_over() {
+    shown = player.say("next")
+  }
+
   shown
 }
 
@@ -28,7 +31,7 @@ test "a new game's thinnest mat is the first of nine that are alike, just above 
   var player = Player(2)
   rows = goal_rows(player.say("goals"))
   expect rows[3..] == ["Thinnest mat (Gullcape) 40% 60%", "Purse 0 kr 5,000 kr"]
-  expect goal_rows(welcome(player.state)) == rows
+  expect goal_rows(welcome(player.state())) == rows
 }
 
 test "one ruined pasture loses a game that meets every other goal" {
@@ -95,7 +98,7 @@ test "ruin doesn't end a game early" {
   shown = first_year(edit player, "move cloudmire")
   expect shown.starts_with("=== Report for the autumn-summer of year 1 ===")
   expect shown.contains("Cloudmire 13 years (ruined)")
-  expect shown.contains("Year 2 of 2") and not player.state.is_over()
+  expect shown.contains("Year 2 of 2") and not player.state().is_over()
   expect short_rows(player.say("goals")) == ["Thinnest mat (Cloudmire) 40% 13% SHORT"]
 }
 
@@ -111,13 +114,14 @@ test "the other two endings show the thinnest mat, but have no lines about ruin"
   var player = Player(1, years: 2)
   _ = first_year(edit player, "move cloudmire")
   _ = player.say("gather")
-  sales = animal.Kind.all.map(kind => "sell {player.state.herd.count(kind)} {kind.many}").join("; ")
-  most_feed = (player.state.crowns + game.credit_limit) / game.feed_price(:autumn)
+  sales =
+    animal.Kind.all.map(kind => "sell {player.state().herd.count(kind)} {kind.many}").join("; ")
+  most_feed = (player.state().crowns + game.credit_limit) / game.feed_price(:autumn)
   (commands, last_words) =
     each((sales, "nothing to hand on."), ("buy {most_feed}", "The trader takes the herd."))
 
   var shown = player.say(commands)
-  while not player.state.is_over() { shown = player.say("next") }
+  while not player.state().is_over() { shown = player.say("next") }
   expect short_rows(shown).any(row => row.starts_with("Thinnest mat (Cloudmire)"))
   expect shown.ends_with("{last_words}\nYou lose.") and not shown.contains("is ruined")
 }
@@ -125,9 +129,9 @@ test "the other two endings show the thinnest mat, but have no lines about ruin"
 test "week by week, the goals, the report and the ending agree with the mats that range shows" {
   var player = Player(each(1..4), years: 1)
   _ = player.say("gather; sell 90 calves; move {each(Place.all).name}")
-  while not player.state.is_over() {
+  while not player.state().is_over() {
     shown = player.say("week")
-    rows = printed.range_rows(views.range(player.state))
+    rows = printed.range_rows(views.range(player.state()))
     var thinnest = rows[0]
     for row in rows {
       (name, percent) = (row.title, row.percent)
@@ -141,7 +145,7 @@ test "week by week, the goals, the report and the ending agree with the mats tha
     }
 
     mark = if thinnest.percent < 40 { " SHORT" } else { "" }
-    goals = if player.state.is_over() { shown } else { player.say("goals") }
+    goals = if player.state().is_over() { shown } else { player.say("goals") }
     expect goal_rows(goals)[3] == "Thinnest mat ({thinnest.title}) 40% {thinnest.percent}%{mark}"
   }
 }

@@ -16,8 +16,8 @@ test "the same orders in the same weeks always give the same herd, purse and pas
     + "w;".repeat(18)
   var player = Player(seed)
   _ = player.say(year.repeat(3) + "range")
-  expect views.head_count(player.state) == heads and player.state.crowns == crowns
-  expect player.state.pastures.map(land => land.lichen / 1000) == lichen
+  expect views.head_count(player.state()) == heads and player.state().crowns == crowns
+  expect player.state().pastures.map(land => land.lichen / 1000) == lichen
 }
 
 const idle_lines = [
@@ -33,6 +33,7 @@ test "a mistyped line, a refused order and a look leave the game as it was" {
   var untouched = copy player
   for line in idle_lines { _ = player.say(line) }
   expect not player.is_done
-  expect player.state.store == untouched.state.store and player.state.herd == untouched.state.herd
+  expect player.state().store == untouched.state().store
+    and player.state().herd == untouched.state().herd
   expect player.say("next") == untouched.say("next")
 }

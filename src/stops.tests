@@ -1,6 +1,7 @@
 // Where trouble stops play: first as the weeks pass, then before the trader, and then after a plan.
 import ./calendar { Season }
 import ./feed { Ration }
+import ./game { Game }
 import ./places { Place }
 import ./playing { Player, iced_in, round, usual_start, winter_plan }
 import ./printed {
@@ -12,8 +13,8 @@ import ./weather
 
 test "next stops in the week that ice locks the camp" {
   player = iced_in(each(1..4))
-  expect weather.has_storm(player.state.seed, calendar.Week {
-    number: player.state.week.number - 2,
+  expect weather.has_storm(player.state().seed, calendar.Week {
+    number: player.state().week.number - 2,
   })
 }
 
@@ -28,7 +29,7 @@ test "year stops in the week that ice locks the camp" {
   ])
   expect reports_and_overviews(shown) == (2, 1)
   expect row_of(shown, :lakemoor).digging == "LOCKED (1238)"
-  expect player.date() == "Year 2 of 10, winter, week 5 of 10." and player.state.crowns == 14_257
+  expect player.date() == "Year 2 of 10, winter, week 5 of 10." and player.state().crowns == 14_257
 }
 
 test "next stops for thin lichen, and a look says how thin it is" {
@@ -50,7 +51,7 @@ test "next stops while there's still time to buy more feed" {
   var player = iced_in(2)
   shown = player.say("buy 5; next")
   expect shown.starts_with("There's trouble") and shown.contains("less than a week of it left")
-  expect player.state.store.kilograms > 0
+  expect player.state().store.kilograms > 0
 }
 
 test "year stops for hard snow while the herd is still fat, and again when it worsens" {
@@ -118,11 +119,11 @@ test "snow that goes from severe to hard and back within one next doesn't stop i
   shown = player.say("n")
   expect shown.starts_with("=== Report for the spring of") and not shown.contains("trouble")
   expect player.date() == "Year 1 of 10, spring-summer, week 1 of 4."
-  expect player.state.crowns == -2756
+  expect player.state().crowns == -2756
 }
 
 // The share of their food that the snow lets the animals at the camp dig up.
-fn Player.reach(self) -> Int { snow.reach(@state.pasture(@state.camp).snow.effort()) }
+fn reach_at_camp(state: Game) -> Int { snow.reach(state.pasture(state.camp).snow.effort()) }
 
 test "next plays no week on snow that costs a fifth of the food, or half, without that warning" (
   seed: Int,
@@ -132,8 +133,8 @@ test "next plays no week on snow that costs a fifth of the food, or half, withou
   var player = Player(seed, years: 1)
   var shown = player.say("{usual_start}; move {camp.name}; buy 20; feed {ration.name}; range")
   while not player.is_done {
-    expect shown.contains(hard_warning) == (50 <= player.reach() <= 80)
-    expect shown.contains(severe_warning) == (player.reach() < 50)
+    expect shown.contains(hard_warning) == (50 <= reach_at_camp(player.state()) <= 80)
+    expect shown.contains(severe_warning) == (reach_at_camp(player.state()) < 50)
 
     least = if shown.contains(severe_warning) {
       0
@@ -143,11 +144,11 @@ test "next plays no week on snow that costs a fifth of the food, or half, withou
       81
     }
 
-    var walker = copy player
+    var walked = copy player.state()
     shown = player.say("next")
-    while walker.state.week != player.state.week {
-      expect walker.reach() >= least
-      _ = walker.state.pass_week()
+    while walked.week != player.state().week {
+      expect reach_at_camp(walked) >= least
+      _ = walked.pass_week()
     }
   }
 }
@@ -164,7 +165,7 @@ test "a trouble in a season's last week stops year before the next season's plan
   ])
   expect shown.ends_with("\nPlan due: gather, move sunslope")
   expect player.date() == "Year 1 of 10, spring, week 1 of 5."
-  expect player.state.crowns == 7284 and player.state.camp == :pineheath
+  expect player.state().crowns == 7284 and player.state().camp == :pineheath
   expect player.say("year").starts_with("Plan: gather\n")
 }
 
@@ -185,7 +186,7 @@ test "year stops before the trader comes, in time for a sale that saves the herd
 
   _ = player.say("gather; sell 40 calves; next")
   expect player.date() == "Year 1 of 10, winter, week 1 of 10."
-  expect player.state.crowns == -6219 and not player.is_done
+  expect player.state().crowns == -6219 and not player.is_done
 }
 
 test "next stops before the trader comes, however old the warning" {
@@ -213,7 +214,7 @@ test "a plan stops play just if it leaves a trouble that wasn't there before it"
   shown = player.say("{commands}; week")
   expect shown.contains("! Unless you sell")
   expect shown.contains(rethink) == is_stopped
-  expect player.state.week.number == if is_stopped { 0 } else { 1 }
+  expect player.state().week.number == if is_stopped { 0 } else { 1 }
 }
 
 test "year stops when a plan drives the herd back onto the ice, and doesn't give it again" {
@@ -232,11 +233,11 @@ test "year stops when a plan drives the herd back onto the ice, and doesn't give
     rethink,
   ])
   expect player.date() == "Year 1 of 10, spring-winter, week 1 of 9."
-    and player.state.crowns == 7542
+    and player.state().crowns == 7542
 
   expect not player.say("week").contains("Plan")
   expect player.date() == "Year 1 of 10, spring-winter, week 2 of 9."
-    and player.state.crowns == 7542
+    and player.state().crowns == 7542
 }
 
 test "a plan that moves from ice to ice stops for a rethink" {
@@ -269,7 +270,7 @@ test "a plan that comes back to the ice that it left is warned, but doesn't stop
 test "an empty store stops no plan" {
   var player = Player(1)
   expect player.say("plan autumn feed full, stock 5; week").count(no_feed) == 1
-  expect player.date() == "Year 1 of 10, autumn, week 2 of 7." and player.state.crowns == 4150
+  expect player.date() == "Year 1 of 10, autumn, week 2 of 7." and player.state().crowns == 4150
 }
 
 // A herd that has eaten Gullcape and Cloudmire thin, as this season of its second year begins.
@@ -277,7 +278,7 @@ fn on_worn_range(seed: Int, season: Season) -> Player {
   var player = Player(seed)
   _ = player.say("g; sell 130 calves; m g;" + "w;".repeat(25) + "g; m c;" + "w;".repeat(27) + "g")
   _ = player.say("keep 100 cows; m b")
-  while player.state.week.season() != season { _ = player.say("w") }
+  while player.state().week.season() != season { _ = player.say("w") }
   player
 }
 

@@ -22,7 +22,7 @@ test "after any move and ration, the warning about feed stands just if the week 
   orders = "move {each(Place.all).name}; feed {each(Ration.all).name}"
   is_warned = player.say("{orders}; range").contains("relying on feed")
   _ = player.say("week")
-  expect is_warned == (player.state.store.kilograms == 0)
+  expect is_warned == (player.state().store.kilograms == 0)
 }
 
 test "a herd that's left behind is reported as scattered" {

@@ -20,20 +20,20 @@ data Typist {
 }
 
 fn Typist.due(self) -> List<Order> {
-  week = @player.state.week
+  week = @player.state().week
   if week.of_season() > 1 or @crossed_off.has((week.year(), week.season())) { return [] }
   @paper.get(week.season()) else []
 }
 
 fn Typist.cross_off(edit self) {
-  week = @player.state.week
+  week = @player.state().week
   if not @due().is_empty() { @crossed_off.add((week.year(), week.season())) }
 }
 
 fn Typist.give(edit self, order: Order) -> Text {
   match order {
     :keep(count, kind) => {
-      surplus = @player.state.herd.count(kind) - count
+      surplus = @player.state().herd.count(kind) - count
       if surplus > 0 {
         @player.say("sell {surplus} {kind.many}")
       } else {
@@ -42,11 +42,11 @@ fn Typist.give(edit self, order: Order) -> Text {
     }
     :stock(wanted) => {
       var tonnes = 0
-      while @player.state.store.kilograms + tonnes * 1000 < wanted * 1000 { tonnes += 1 }
+      while @player.state().store.kilograms + tonnes * 1000 < wanted * 1000 { tonnes += 1 }
       if tonnes > 0 { @player.say("buy {tonnes}") } else { "There's nothing to buy." }
     }
     :move_either(first, second) => {
-      range = views.range(@player.state)
+      range = views.range(@player.state())
       (one, other) = (row_of(range, first), row_of(range, second))
       is_first = if one.hardship() == other.hardship() {
         one.percent >= other.percent
@@ -66,7 +66,7 @@ fn Typist.overview(edit self) -> Text {
 }
 
 fn Typist.has_other_trouble(self, known: [trouble.Trouble]) -> Bool {
-  trouble.of(@player.state).any(each => match each {
+  trouble.of(@player.state()).any(each => match each {
     :hard_snow => not known.any(was => was is :hard_snow | :severe_snow)
     else => not known.has(each)
   })
@@ -83,8 +83,8 @@ const interruptions = [
 fn Typist.play(edit self, word: Str) -> Text {
   var text = ""
   loop {
-    (orders, before_plan) = (@due(), trouble.of(@player.state))
-    camp = @player.state.camp
+    (orders, before_plan) = (@due(), trouble.of(@player.state()))
+    camp = @player.state().camp
     @cross_off()
     var is_refused = false
     for order in orders {
@@ -97,8 +97,8 @@ fn Typist.play(edit self, word: Str) -> Text {
     }
 
     if not orders.is_empty() { text.add("\n") }
-    is_bad_move = @player.state.camp != camp
-      and trouble.of(@player.state).any(each => each is :hard_snow | :severe_snow | :thin_lichen)
+    is_bad_move = @player.state().camp != camp
+      and trouble.of(@player.state()).any(each => each is :hard_snow | :severe_snow | :thin_lichen)
     if is_refused or is_bad_move or @has_other_trouble(before_plan) {
       return text + "You stop to rethink the plan.\n\n" + @overview()
     }
@@ -109,14 +109,14 @@ fn Typist.play(edit self, word: Str) -> Text {
 
 // Types `week` until the season ends or play stops, and returns whether play goes on.
 fn Typist.play_weeks(edit self, word: Str, edit text: Text) -> Bool {
-  (year, known) = (@player.state.week.year(), trouble.of(@player.state))
+  (year, known) = (@player.state().week.year(), trouble.of(@player.state()))
   loop {
     said = @player.say("week")
     text.add(said.cut_text("  Pasture").0)
     if @player.is_done { return false }
 
     has_report = said.starts_with("=== Report")
-    if word == "week" or (word == "next" and has_report) or @player.state.week.year() > year {
+    if word == "week" or (word == "next" and has_report) or @player.state().week.year() > year {
       break
     }
 
@@ -197,7 +197,7 @@ fn play_both(edit planner: Player, edit typist: Typist, line: Str) {
     else => expect shown == typist.play(line)
   }
 
-  (planned, typed) = (planner.state, typist.player.state)
+  (planned, typed) = (planner.state(), typist.player.state())
   expect (planned.week, planned.camp, planned.crowns) == (typed.week, typed.camp, typed.crowns)
   expect planned.herd == typed.herd
     and planned.store == typed.store
@@ -217,7 +217,7 @@ test "plans and year give the game that typing the same orders would" (
   }
 
   for turn in turns + [:year, :year] {
-    play_both(edit planner, edit typist, turn.line(planner.state.week.season()))
+    play_both(edit planner, edit typist, turn.line(planner.state().week.season()))
     if planner.is_done { return }
   }
 }

@@ -165,11 +165,11 @@ test "a year that reached a plan stands though nothing was carried out, but next
   expect by_year.say("year").contains(rethink)
   expect by_year.say("undo") == nothing_taken_back
   expect by_year.date() == "Year 1 of 10, autumn-winter, week 1 of 8."
-  expect by_year.state.crowns == -5850
+  expect by_year.state().crowns == -5850
 
   expect by_next.say("next; next; undo").starts_with(taken_back("next"))
   expect by_next.date() == "Year 1 of 10, autumn, week 1 of 7."
-  expect by_next.state.crowns == -4350
+  expect by_next.state().crowns == -4350
 }
 
 // This plan forgets to gather, so it will stop with nothing carried out.
@@ -200,13 +200,15 @@ test "an undo within the same week revives no plan" {
   shown = player.say("{before_bad_plan}; buy 1; next; undo")
   expect shown.starts_with(taken_back("buy 1")) and not shown.contains("Plan")
   expect player.date() == "Year 1 of 10, autumn-winter, week 1 of 8."
-  expect player.state.crowns == -6700
+  expect player.state().crowns == -6700
 }
 
 test "a game that has ended stays ended" {
   var player = Player(1)
   _ = player.say("gather; keep 0 cows; keep 0 bulls; keep 0 calves")
   expect player.is_done
-  expect player.undo.take_back(edit player.state, edit player.plans) is none
-  expect player.state.is_over()
+
+  // The program reads nothing after the ending, so this goes round the player.
+  expect player.session.answer("undo").text.starts_with(nothing_taken_back)
+  expect player.state().is_over()
 }

@@ -5,7 +5,7 @@ import ./printed { expect_in_order, reports_and_overviews, stop_line }
 test "a quiet season runs to its report" {
   var player = Player(1)
   expect player.say("next").starts_with("=== Report for the autumn of year 1 ===")
-  expect trouble.of(player.state).is_empty()
+  expect trouble.of(player.state()).is_empty()
 }
 
 test "year plays the round, with every report and one overview" {
