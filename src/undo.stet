@@ -35,6 +35,15 @@ pub fn Undo.take_back(edit self, edit state: Game, edit plans: Plans) -> Text? {
   claim if result is none { identical(state, old state) } else { (old self).leads_to(state) }
   claim @last is none
 
+  // Going back frees the plans of the weeks that are ahead again, and no others.
+  claim (old plans.given).has_all(plans.given)
+  claim if result is none { identical(plans, old plans) }
+  claim if result is not none {
+    every week in plans.given { week.number <= state.week.number }
+  }
+
+  claim every week in old plans.given { plans.given.has(week) or week.number > state.week.number }
+
   change = try @last.take()
   if not change.can_be_taken_back(state) { return none }
 
@@ -54,9 +63,3 @@ pub spec fn Undo.leads_to(self, state: Game) -> Bool {
 }
 
 pub spec fn Undo.is_barred_by_plan(self) -> Bool { @last is some(change) and change.gave_plan }
-
-// Whether this week has begun, and undo can't go back to before it.
-pub spec fn Undo.has_reached_for_good(self, state: Game, number: Int) -> Bool {
-  number <= state.week.number
-    and if @last is some(change) { change.gave_plan or number <= change.before.week.number }
-}

@@ -37,15 +37,21 @@ pub fn play(edit state: Game, edit plans: Plans, span: Span) -> Played {
   claim result.has_changed_game or identical(state, old state)
   claim result.has_given_plan or identical(plans, old plans)
 
+  // It only uses up the plans of weeks that it reaches.
+  claim plans.given.has_all(old plans.given)
+  claim every week in plans.given {
+    (old plans.given).has(week) or week.number <= state.week.number
+  }
+
   // A plan that's followed counts as given, and any order of it that's carried out is a change.
   claim every follow_plan(then, orders, _) returned _ {
-    orders.is_empty() or plans.given.has(then.week.number)
+    orders.is_empty() or plans.given.has(then.week)
   }
 
   claim every Game.obey(then, _) returned _ {
     result.has_changed_game
       and result.has_given_plan
-      and plans.given.has(then.week.number)
+      and plans.given.has(then.week)
       and then.week.number <= state.week.number
   }
 
@@ -66,19 +72,18 @@ pub fn play(edit state: Game, edit plans: Plans, span: Span) -> Played {
     invariant identical(plans.by_season, old plans.by_season)
     invariant identical(plans.skipped, old plans.skipped)
     invariant plans.given.has_all(old plans.given)
-    invariant every number in plans.given {
-      (old plans.given).has(number) or number < state.week.number
+    invariant every week in plans.given {
+      (old plans.given).has(week) or week.number < state.week.number
     }
 
     invariant every follow_plan(then, orders, _) returned _ {
-      then.week.number < state.week.number
-        and (orders.is_empty() or plans.given.has(then.week.number))
+      then.week.number < state.week.number and (orders.is_empty() or plans.given.has(then.week))
     }
 
     invariant every Game.obey(then, _) returned _ {
       has_changed_game
         and has_given_plan
-        and plans.given.has(then.week.number)
+        and plans.given.has(then.week)
         and then.week.number <= state.week.number
     }
 
