@@ -2,6 +2,7 @@
 import ./pasture { Meal, Pasture }
 import ./totals
 
+// The player types and sees each row's name.
 pub table Ration | meaning: Str {
   off            | "no feed is given"
   topup          | "feed makes up for what the animals at the camp can't graze"

@@ -49,11 +49,18 @@ pub spec fn Game.comes_to(self, order: Order) -> Order {
   }
 }
 
-spec fn reach(land: Pasture) -> Int { snow.reach(land.snow.effort()) }
+// The share of its appetite that this pasture's snow lets an animal dig up.
+spec fn diggable_percent(land: Pasture) -> Int { snow.reach(land.snow.effort()) }
 
 spec fn beats(land: Pasture, other: Pasture) -> Bool {
-  if (reach(land) >= 50) != (reach(other) >= 50) { return reach(land) >= 50 }
-  if (reach(land) > 0) != (reach(other) > 0) { return reach(land) > 0 }
+  if (diggable_percent(land) >= 50) != (diggable_percent(other) >= 50) {
+    return diggable_percent(land) >= 50
+  }
+
+  if (diggable_percent(land) > 0) != (diggable_percent(other) > 0) {
+    return diggable_percent(land) > 0
+  }
+
   land.lichen_percent() > other.lichen_percent()
 }
 
@@ -106,8 +113,9 @@ pub fn Game.obey(edit self, order: Order) -> Outcome {
   // A choice never puts the herd where it can dig up less than half of its food, or none of it, if
   // the other pasture would have spared it that.
   claim if order is :move_either(first, second) {
-    best = max(reach(@pasture(first)), reach(@pasture(second)))
-    (best < 50 or reach(@pasture(@camp)) >= 50) and (best == 0 or reach(@pasture(@camp)) > 0)
+    best = max(diggable_percent(@pasture(first)), diggable_percent(@pasture(second)))
+    (best < 50 or diggable_percent(@pasture(@camp)) >= 50)
+      and (best == 0 or diggable_percent(@pasture(@camp)) > 0)
   }
 
   // No order ends the game, unless it sells the last animal.

@@ -1,6 +1,6 @@
 // Orders as the player types them. game.tests tries what they do to the herd and the purse.
 import ./playing { Player, iced_in, usual_start }
-import ./printed { camp_row, expect_in_order, hard_warning, no_feed }
+import ./printed { camp_row, expect_in_order, short_warning, no_feed }
 import ./views
 
 test "a move says how many animals it leaves behind" {
@@ -63,8 +63,8 @@ test "a choice of pastures goes by the digging before the mat" {
     and not moved.contains("!")
   expect player.say("undo; m b or l").contains("to Lakemoor.")
 
-  expect player.say("undo").contains(hard_warning)
-  expect_in_order(player.say("m p or g"), ["to Gullcape.", hard_warning])
+  expect player.say("undo").contains(short_warning)
+  expect_in_order(player.say("m p or g"), ["to Gullcape.", short_warning])
   camp = camp_row(player.say("range"))
   expect camp.percent == 58 and camp.digging == "hard (621)"
 }

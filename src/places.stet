@@ -1,6 +1,7 @@
 // The nine pastures of the range, and what never changes about them.
 
-// The pastures lie in a square, in this order from its north-west corner.
+// The pastures lie in a square, in this order from its north-west corner. The player types each
+// row's name, and sees it in a plan.
 //
 // `lichen` and `greens` are the tonnes that a pasture holds at its best. `warmth` is its difference
 // from the range's temperature. `snow` and `rain` are the percentages of each that reach the ground

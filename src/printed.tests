@@ -12,9 +12,9 @@ pub fn expect_in_order(text: Str, pieces: [Str]) {
 }
 
 pub const debt_warning = "\n! Unless you sell, the trader will take the herd"
-pub const hard_warning = "\n! The snow at the camp keeps the animals from digging up enough."
+pub const short_warning = "\n! The snow at the camp keeps the animals from digging up enough."
 
-pub const severe_warning =
+pub const under_half_warning =
   "\n! The animals at the camp can dig up less than half of what they need."
 
 pub const no_feed = "\nThere's no feed in the store."

@@ -5,8 +5,8 @@ import ./game { Game }
 import ./places { Place }
 import ./playing { Player, iced_in, round, usual_start, winter_plan }
 import ./printed {
-  camp_row, debt_warning, expect_in_order, hard_warning, no_feed, reports_and_overviews, rethink,
-  row_of, severe_warning, stop_line,
+  camp_row, debt_warning, expect_in_order, short_warning, no_feed, reports_and_overviews, rethink,
+  row_of, under_half_warning, stop_line,
 }
 import ./snow
 import ./weather
@@ -59,14 +59,14 @@ test "year stops for hard snow while the herd is still fat, and again when it wo
   hard = player.say("{usual_start}; y")
   expect player.date() == "Year 1 of 10, winter, week 3 of 10."
   expect camp_row(hard).title == "Pineheath" and camp_row(hard).digging == "hard (561)"
-  expect_in_order(hard, [stop_line("year"), "fat (83)", hard_warning])
+  expect_in_order(hard, [stop_line("year"), "fat (83)", short_warning])
 
   severe = player.say("y")
   expect player.date() == "Year 1 of 10, spring-winter, week 7 of 9."
-  expect camp_row(severe).digging == "severe (709)" and not severe.contains(hard_warning)
+  expect camp_row(severe).digging == "severe (709)" and not severe.contains(short_warning)
   expect_in_order(severe, [
     "Report for the winter",
-    severe_warning,
+    under_half_warning,
     "! One animal in ten is starving.",
   ])
 }
@@ -75,7 +75,7 @@ test "hard snow is a trouble from an effort of 520, whatever the feed" {
   var player = Player(144)
   shown = player.say("{usual_start}; {each("y", "feed off; y", "buy 60; y")}")
   expect player.date() == "Year 1 of 10, winter, week 9 of 10."
-  expect camp_row(shown).digging == "hard (520)" and shown.contains(hard_warning)
+  expect camp_row(shown).digging == "hard (520)" and shown.contains(short_warning)
 }
 
 test "an effort of 519 is no trouble" {
@@ -92,16 +92,17 @@ test "next stops for hard snow once" {
   var player = Player(32)
   expect camp_row(player.say("{usual_start}; n; n")).digging == "hard (532)"
   expect player.date() == "Year 1 of 10, winter, week 4 of 10."
-  expect player.say("n").contains(hard_warning)
+  expect player.say("n").contains(short_warning)
   expect player.date() == "Year 1 of 10, spring-winter, week 1 of 9."
 }
 
 test "severe snow that eases to hard doesn't stop play" {
   var player = Player(32)
-  expect player.say("{usual_start}; n; n; n;" + "w;".repeat(9) + "range").contains(severe_warning)
+  expect player.say("{usual_start}; n; n; n;" + "w;".repeat(9) + "range")
+    .contains(under_half_warning)
 
   var walker = copy player
-  expect walker.say("w; w").contains(hard_warning)
+  expect walker.say("w; w").contains(short_warning)
   expect player.say("n").starts_with("=== Report for the spring of")
 }
 
@@ -133,12 +134,12 @@ test "next plays no week on snow that costs a fifth of the food, or half, withou
   var player = Player(seed, years: 1)
   var shown = player.say("{usual_start}; move {camp.name}; buy 20; feed {ration.name}; range")
   while not player.is_done {
-    expect shown.contains(hard_warning) == (50 <= reach_at_camp(player.state()) <= 80)
-    expect shown.contains(severe_warning) == (reach_at_camp(player.state()) < 50)
+    expect shown.contains(short_warning) == (50 <= reach_at_camp(player.state()) <= 80)
+    expect shown.contains(under_half_warning) == (reach_at_camp(player.state()) < 50)
 
-    least = if shown.contains(severe_warning) {
+    least = if shown.contains(under_half_warning) {
       0
-    } else if shown.contains(hard_warning) {
+    } else if shown.contains(short_warning) {
       50
     } else {
       81
@@ -245,7 +246,7 @@ test "a plan that moves from ice to ice stops for a rethink" {
   shown = player.say("{usual_start}; n; n; plan spring-winter move lakemoor; stock 30; n; n")
   expect_in_order(shown, [
     "You drive 197 reindeer 1 leg to Lakemoor.",
-    severe_warning,
+    under_half_warning,
     rethink,
     "LOCKED (1159)",
     "Feed: 16 t",
@@ -259,9 +260,9 @@ test "a plan that comes back to the ice that it left is warned, but doesn't stop
   shown = player.say("{usual_start}; n; n; plan spring-winter m l, m p; stock 30; n; w")
   expect_in_order(shown, [
     "to Lakemoor.",
-    severe_warning,
+    under_half_warning,
     "to Pineheath.",
-    severe_warning,
+    under_half_warning,
     "  Pasture",
   ])
   expect player.date() == "Year 1 of 10, spring-winter, week 2 of 9."

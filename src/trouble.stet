@@ -4,14 +4,16 @@ import ./pasture
 import ./places { Place }
 import ./snow
 
-pub table Trouble | warning: Str {
-  hard_snow       | "The snow at the camp keeps the animals from digging up enough."
-  severe_snow     | "The animals at the camp can dig up less than half of what they need."
-  thin_lichen     | "The lichen at the camp is too thin to fill the animals."
-  feed_low        | "The herd is relying on feed, and there's less than a week of it left."
-  starving        | "One animal in ten is starving."
-  scattered       | "Most of the herd is away from the camp."
-  debt            | "Unless you sell, the trader will take the herd for your debts when winter begins."
+// The two about digging don't line up with snow.Digging. The first begins partway through hard, and
+// the second covers both severe and LOCKED.
+pub table Trouble    | warning: Str {
+  digging_short      | "The snow at the camp keeps the animals from digging up enough."
+  digging_under_half | "The animals at the camp can dig up less than half of what they need."
+  thin_lichen        | "The lichen at the camp is too thin to fill the animals."
+  feed_low           | "The herd is relying on feed, and there's less than a week of it left."
+  starving           | "One animal in ten is starving."
+  scattered          | "Most of the herd is away from the camp."
+  debt               | "Unless you sell, the trader will take the herd for your debts when winter begins."
 }
 
 // From this effort on, the snow costs the animals a fifth of their food.
@@ -20,8 +22,8 @@ const hungry_effort = 520
 pub fn of(state: Game) -> List<Trouble> {
   // Snow that keeps a fifth of their food from the animals has one warning, whatever the feed.
   spec reach = snow.reach(state.pasture(state.camp).snow.effort())
-  claim result.has(:hard_snow) == (50 <= reach <= 80)
-  claim result.has(:severe_snow) == (reach < 50)
+  claim result.has(:digging_short) == (50 <= reach <= 80)
+  claim result.has(:digging_under_half) == (reach < 50)
 
   Trouble.all.filter(trouble => holds(trouble, state))
 }
@@ -38,11 +40,12 @@ pub fn since(known: Known, state: Game) -> List<Trouble> {
 
 pub fn has_new(known: Known, state: Game) -> Bool { not since(known, state).is_empty() }
 
-// A warning about one pasture says nothing of another, and severe snow that has eased is no news.
+// A warning about one pasture says nothing of another, and digging that has eased is no news.
 fn Known.covers(self, trouble: Trouble, camp: Place) -> Bool {
   match trouble {
-    :hard_snow => camp == @camp and (@troubles.has(:hard_snow) or @troubles.has(:severe_snow))
-    :severe_snow | :thin_lichen => camp == @camp and @troubles.has(trouble)
+    :digging_short =>
+      camp == @camp and (@troubles.has(:digging_short) or @troubles.has(:digging_under_half))
+    :digging_under_half | :thin_lichen => camp == @camp and @troubles.has(trouble)
     :feed_low | :starving | :scattered | :debt => @troubles.has(trouble)
   }
 }
@@ -55,8 +58,8 @@ pub fn is_last_chance(state: Game) -> Bool {
 fn holds(trouble: Trouble, state: Game) -> Bool {
   (herd, land) = (state.herd, state.pasture(state.camp))
   match trouble {
-    :hard_snow => land.snow.effort() >= hungry_effort and land.snow.digging() == :hard
-    :severe_snow => land.snow.digging() is :severe | :locked
+    :digging_short => land.snow.effort() >= hungry_effort and land.snow.digging() == :hard
+    :digging_under_half => land.snow.digging() is :severe | :locked
     :thin_lichen => land.lichen_percent() < pasture.thin_percent
       and lacks_greens(land, herd.appetite_at(state.camp))
     :feed_low => state.store.kilograms < state.fed_last_week

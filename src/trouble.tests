@@ -1,13 +1,13 @@
 // The warnings that a player gets. Where they stop play is in stops.tests.
 import ./feed { Ration }
 import ./playing { Player, iced_in, usual_start }
-import ./printed { severe_warning }
+import ./printed { under_half_warning }
 
 test "a move from ice to ice is warned of" {
   var player = Player(2)
   shown = player.say("{usual_start}; n; n; m l")
   expect shown.starts_with("You drive 204 reindeer 1 leg to Lakemoor.")
-  expect shown.ends_with(severe_warning)
+  expect shown.ends_with(under_half_warning)
 }
 
 test "a herd that's taken off feed isn't said to rely on it" {

@@ -67,7 +67,7 @@ fn Typist.overview(edit self) -> Text {
 
 fn Typist.has_other_trouble(self, known: [trouble.Trouble]) -> Bool {
   trouble.of(@player.state()).any(each => match each {
-    :hard_snow => not known.any(was => was is :hard_snow | :severe_snow)
+    :digging_short => not known.any(was => was is :digging_short | :digging_under_half)
     else => not known.has(each)
   })
 }
@@ -98,7 +98,8 @@ fn Typist.play(edit self, word: Str) -> Text {
 
     if not orders.is_empty() { text.add("\n") }
     is_bad_move = @player.state().camp != camp
-      and trouble.of(@player.state()).any(each => each is :hard_snow | :severe_snow | :thin_lichen)
+      and trouble.of(@player.state())
+        .any(each => each is :digging_short | :digging_under_half | :thin_lichen)
     if is_refused or is_bad_move or @has_other_trouble(before_plan) {
       return text + "You stop to rethink the plan.\n\n" + @overview()
     }

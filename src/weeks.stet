@@ -8,11 +8,12 @@ import ./report
 import ./rules
 import ./trouble
 
-// How far a command plays, if nothing stops it.
-pub table Span | command: Str {
-  week         | "week"
-  season       | "next"
-  year         | "year"
+// How far a command plays, if nothing stops it. The player sees both columns: `command` when it's
+// taken back, and `title` when trouble cuts it short.
+pub table Span | command: Str | title: Str {
+  week         | "week"       | "week"
+  season       | "next"       | "season"
+  year         | "year"       | "year"
 }
 
 fn Span.ends_with(self, week: Week) -> Bool {
@@ -119,7 +120,7 @@ fn pass_weeks(edit state: Game, span: Span, edit shown: List<Text>) -> Bool {
     if state.pass_week() is some(review) { shown.push(report.season(review, state)) }
     if state.is_over() or span.ends_with(week) { return false }
     if trouble.has_new(known, state) or trouble.is_last_chance(state) {
-      shown.push("There's trouble, so you stop before the {span.name}'s end.")
+      shown.push("There's trouble, so you stop before the {span.title}'s end.")
       return false
     }
 
