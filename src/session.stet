@@ -7,7 +7,6 @@ import ./legacy
 import ./overview
 import ./plan { Plans }
 import ./rules
-import ./trouble
 import ./undo { Change, Undo }
 import ./views
 import ./weeks
